@@ -1,0 +1,55 @@
+// What the catalog and the outline files have in common: lines, comments and unit codes.
+
+// A line that says something, without the spaces around it. Lines are numbered from 1.
+pub data Line { number: Int, text: Text }
+
+// What's wrong with a file, in words for the person who wrote it.
+pub data Mistake { line_number: Int, message: Text }
+
+pub fn Line.mistake(self, message: Str) -> Mistake { Mistake { line_number: @number, message } }
+
+pub fn Mistake.describe(self) -> Text { "line {@line_number}: {@message}" }
+
+const byte_order_mark: [u8] = [0xef, 0xbb, 0xbf]
+
+pub fn without_byte_order_mark(contents: [u8]) -> [u8] {
+  contents.strip_prefix(byte_order_mark) else contents
+}
+
+// Returns the lines that are neither blank nor comments.
+pub fn split(contents: [u8]) -> List<Line> {
+  var lines = List<Line>(), number = 0
+  for bytes in without_byte_order_mark(contents).split('\n') {
+    number += 1
+    text = bytes.trim().utf8() else fail Mistake { line_number: number, message: "not UTF-8" }
+
+    // Comments are checked too. A part of a file that hasn't been written yet can read as zeros,
+    // and a comment that ran into those would hide the lines that belong there.
+    if text.bytes.any(is_control) {
+      fail Mistake { line_number: number, message: "has a control character" }
+    }
+
+    if not text.is_empty() and not text.starts_with("#") { lines.push(Line { number, text }) }
+  }
+
+  lines
+}
+
+fn is_control(byte: u8) -> Bool { (byte < ' ' and byte != '\t') or byte == 0x7f }
+
+// Fails unless `word`, which is on this line, can be a unit's code.
+pub fn Line.check_code(self, word: Str) {
+  if not word.bytes.all(byte => byte.is_letter() or byte.is_digit() or byte is '-' | '_' | '.') {
+    fail @mistake("a unit's code can only have ASCII letters, digits, '-', '_' and '.'")
+  }
+}
+
+test "blank lines and comments are left out, but counted" {
+  expect split("\u{feff}# Spring\r\n\r\n  a\tb \r\nc")
+    == [Line { number: 3, text: "a\tb" }, Line { number: 4, text: "c" }]
+}
+
+test "a file has to be text, even in its comments" {
+  expect split(['a', '\n', 0xc3]) fails Mistake { line_number: 2, message: "not UTF-8" }
+  expect split(['#', 0, 0]) fails Mistake { line_number: 1, message: "has a control character" }
+}
