@@ -1,0 +1,68 @@
+// A department's outline file:
+//
+//     unit MATH201 Linear Algebra
+//       requires MATH101 CS101
+//     end
+//
+// The last line is how a whole file is told from one that's still being written.
+import ./lines { Line, Mistake }
+
+pub data Unit { title: Text, prerequisites: List<Text> }
+
+pub data Outline {
+  // The units by their codes, in the file's order.
+  units: Map<Text, Unit>,
+}
+
+pub type Flaw = half_written | invalid(Mistake)
+
+pub fn parse(contents: [u8]) -> Outline {
+  // This comes first, because a file that's cut short may stop inside a word or a character, and
+  // that's no mistake of its author's.
+  if not has_end_line(contents) { fail Flaw.half_written }
+  parse_lines(lines.split(contents)) catch mistake { fail Flaw.invalid(mistake) }
+}
+
+fn has_end_line(contents: [u8]) -> Bool {
+  lines.without_byte_order_mark(contents).split('\n').any(line => line.trim() == "end".bytes)
+}
+
+fn parse_lines(all_lines: [Line]) -> Outline {
+  var units = Map<Text, Unit>(), has_ended = false
+  for line in all_lines {
+    if has_ended { fail line.mistake("only comments may follow 'end'") }
+    words = line.text.words().list()
+    match words {
+      ["unit", code, _, ..] => {
+        line.check_code(code)
+        if units.has(code) { fail line.mistake("{code} is described twice") }
+        units[code] = Unit { title: words[2..].join(" "), prerequisites: [] }
+      }
+      ["requires", _, ..] => {
+        if units.is_empty() { fail line.mistake("'requires' has to follow a unit") }
+        edit unit = units.value_at(units.size - 1)
+        for code in words[1..] {
+          line.check_code(code)
+          unit.prerequisites.push(code)
+        }
+      }
+      ["end"] => has_ended = true
+      else => fail line.mistake("expected 'unit CODE TITLE', 'requires CODE...' or 'end'")
+    }
+  }
+
+  // Naming a prerequisite twice is the same as naming it once.
+  for _, edit unit in units { unit.prerequisites = Set.of(unit.prerequisites).keys() }
+  Outline { units }
+}
+
+// Returns the contents of a file that has this outline.
+pub fn Outline.format(self) -> Text {
+  var text = ""
+  for code, unit in @units {
+    text.add("unit {code} {unit.title}\n")
+    if not unit.prerequisites.is_empty() { text.add("  requires {unit.prerequisites.join(" ")}\n") }
+  }
+
+  text + "end\n"
+}
