@@ -13,6 +13,56 @@ pub type Admissions {
   // The held units, by the prerequisite that they're waiting for.
   waiting: Map<Text, Set<Text>> = Map(),
 }
+  // A unit is only accepted after all of its prerequisites.
+  claim follows_prerequisites(@offers, @turns)
+
+  // A unit is only held while one of its prerequisites hasn't been accepted.
+  claim every code, offer in @offers {
+    @turns.has(code) or any other in offer.prerequisites { not @turns.has(other) }
+  }
+
+  // These say that the lines of waiting units are kept correctly.
+  claim every code, _ in @offers { @turns.has(code) or is_waiting(@offers, @waiting, code) }
+  claim waits_are_needed(@offers, @turns, @waiting)
+  claim met_are_accepted(@offers, @turns)
+
+spec fn follows_prerequisites(offers: Map<Text, Offer>, turns: Map<Text, Int>) -> Bool {
+  every code, turn in turns {
+    0 <= turn < turns.size
+      and offers.has(code)
+      and every other in offers[code].prerequisites { turns.has(other) and turns[other] < turn }
+  }
+}
+
+spec fn met_are_accepted(offers: Map<Text, Offer>, turns: Map<Text, Int>) -> Bool {
+  every _, offer in offers {
+    offer.met <= offer.prerequisites.size
+      and every i in 0..offer.met { turns.has(offer.prerequisites[i]) }
+  }
+}
+
+// Whether the unit is in line for its next prerequisite.
+spec fn is_waiting(offers: Map<Text, Offer>, waiting: Map<Text, Set<Text>>, code: Str) -> Bool {
+  offers.get(code) is some(offer)
+    and offer.prerequisites.get(offer.met) is some(next)
+    and waiting.has(next)
+    and waiting[next].has(code)
+}
+
+// Whoever is in line for a prerequisite needs it next, and neither has been accepted.
+spec fn waits_are_needed(
+  offers: Map<Text, Offer>,
+  turns: Map<Text, Int>,
+  waiting: Map<Text, Set<Text>>,
+) -> Bool {
+  every prerequisite, held in waiting {
+    not turns.has(prerequisite) and every code in held {
+      not turns.has(code)
+        and offers.get(code) is some(offer)
+        and offer.prerequisites.get(offer.met) == prerequisite
+    }
+  }
+}
 
 pub fn Admissions.new() -> Admissions { Admissions {} }
 
@@ -22,10 +72,41 @@ pub fn Admissions.is_accepted(self, code: Str) -> Bool { @turns.has(code) }
 pub fn Admissions.offer(edit self, code: Str, prerequisites: [Text]) -> List<Text> {
   require not @offers.has(code)
 
+  // The offer is recorded, and no other changes.
+  claim @offers.get(code)?.prerequisites == prerequisites
+  claim every other: Text {
+    other == code or @offers.get(other)?.prerequisites == (old @offers).get(other)?.prerequisites
+  }
+
+  // No accepted unit is taken back, and the result is the new ones in their order.
+  claim every other, turn in old @turns { @turns.get(other) == turn }
+  claim @turns.size == (old @turns).size + result.size
+  claim every i, other in result { @turns.get(other) == (old @turns).size + i }
+
   @offers[code] = Offer { prerequisites }
   var accepted = List<Text>(), to_check = Set<Text>()
   to_check.add(code)
   while not to_check.is_empty() {
+    invariant follows_prerequisites(@offers, @turns)
+    invariant met_are_accepted(@offers, @turns)
+    invariant waits_are_needed(@offers, @turns, @waiting)
+    invariant every other, _ in @offers {
+      @turns.has(other) or to_check.has(other) or is_waiting(@offers, @waiting, other)
+    }
+
+    invariant every other in to_check {
+      @offers.has(other) and not @turns.has(other) and not is_waiting(@offers, @waiting, other)
+    }
+
+    invariant @offers.get(code)?.prerequisites == prerequisites
+    invariant every other: Text {
+      other == code or @offers.get(other)?.prerequisites == (old @offers).get(other)?.prerequisites
+    }
+
+    invariant every other, turn in old @turns { @turns.get(other) == turn }
+    invariant @turns.size == (old @turns).size + accepted.size
+    invariant every i, other in accepted { @turns.get(other) == (old @turns).size + i }
+
     next = copy to_check.key_at(to_check.size - 1)
     to_check.swap_remove(next)
     if @offers[next].next_unmet(@turns) is some(prerequisite) {
@@ -43,10 +124,38 @@ pub fn Admissions.offer(edit self, code: Str, prerequisites: [Text]) -> List<Tex
 
 // Moves past the prerequisites that have been accepted, and returns the first that hasn't.
 fn Offer.next_unmet(edit self, turns: Map<Text, Int>) -> Text? {
+  proved require @met <= @prerequisites.size
+  proved require every i in 0..@met { turns.has(@prerequisites[i]) }
+
+  claim @prerequisites == old @prerequisites and @met <= @prerequisites.size
+  claim every i in 0..@met { turns.has(@prerequisites[i]) }
+  claim result == @prerequisites.get(@met)
+  claim if result is some(code) { not turns.has(code) }
+
   while @met < @prerequisites.size {
     if not turns.has(@prerequisites[@met]) { return @prerequisites[@met] }
     @met += 1
   }
 
   none
+}
+
+// Which units are accepted doesn't depend on the order of the offers, and further offers can only
+// add to them. So a unit that's missing, or in a circle, costs nothing but what depends on it.
+pub proof fn order_is_ignored(some_units: Admissions, more_units: Admissions) {
+  require has_every_offer(more_units, some_units)
+  claim every code, _ in some_units.turns { more_units.turns.has(code) }
+
+  first_turns_are_kept(some_units, more_units, some_units.turns.size)
+}
+
+pub spec fn has_every_offer(whole: Admissions, part: Admissions) -> Bool {
+  every code, offer in part.offers { whole.offers.get(code)?.prerequisites == offer.prerequisites }
+}
+
+proof fn first_turns_are_kept(some_units: Admissions, more_units: Admissions, count: Int) {
+  require has_every_offer(more_units, some_units)
+  claim every code, turn in some_units.turns { turn >= count or more_units.turns.has(code) }
+
+  if count > 0 { first_turns_are_kept(some_units, more_units, count - 1) }
 }
