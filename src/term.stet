@@ -1,0 +1,125 @@
+// The state of one term's import: what has become of each department's file, and of its units.
+import ./admissions { Admissions }
+import ./catalog { Catalog }
+import ./outline { Flaw, Outline, Unit }
+
+// Why a department's file couldn't be used.
+pub type Problem = missing | unreadable(reason: Text) | flawed(Flaw)
+
+// The last word on a department's file.
+pub type Delivery = received(Outline) | failed(Problem)
+
+pub fn Problem.describe(self, department: Str) -> Text {
+  file = catalog.file_name(department)
+  match self {
+    :missing => "{file} is missing"
+    :unreadable(reason) => "{file} is unreadable ({reason})"
+    :flawed(:half_written) => "{file} is half written (it has no 'end' line)"
+    :flawed(:invalid(mistake)) => "{file} is invalid ({mistake.describe()})"
+  }
+}
+
+pub type Term {
+  pub readonly catalog: Catalog,
+  pub readonly deliveries: Map<Text, Delivery> = Map(),
+  pub readonly admissions: Admissions = Admissions.new(),
+}
+  // The units on offer are those of the catalog that their own department's file describes, with
+  // the prerequisites that it gives them.
+  claim every code: Text {
+    @admissions.offers.get(code)?.prerequisites
+      == described_prerequisites(@catalog, @deliveries, code)
+  }
+
+spec fn described_prerequisites(
+  units: Catalog,
+  deliveries: Map<Text, Delivery>,
+  code: Str,
+) -> List<Text>? {
+  department = try units.owners.get(code)
+  :received(described) = try deliveries.get(department) else return none
+  described.units.get(code)?.prerequisites
+}
+
+pub fn Term.new(units: Catalog) -> Term { Term { catalog: units } }
+
+// Records a department's delivery, and returns the units that it lets through, each after its
+// prerequisites.
+pub fn Term.record(edit self, department: Str, take delivery: Delivery) -> List<Text> {
+  require not @deliveries.has(department)
+
+  claim @deliveries.get(department) == old delivery
+  claim every other: Text {
+    other == department or @deliveries.get(other) == (old @deliveries).get(other)
+  }
+
+  // No accepted unit is taken back.
+  claim every code, _ in old @admissions.turns { @admissions.turns.has(code) }
+
+  accepted = match delivery {
+    :received(described) => offer_own_units(edit @admissions, @catalog, department, described)
+    :failed(_) => List<Text>()
+  }
+
+  @deliveries[department] = delivery
+  accepted
+}
+
+// Offers the units of an outline that the catalog gives to its department.
+fn offer_own_units(
+  edit pool: Admissions,
+  units: Catalog,
+  department: Str,
+  described: Outline,
+) -> List<Text> {
+  proved require every code, _ in pool.offers { units.owners.get(code) != department }
+
+  claim every code: Text {
+    pool.offers.get(code)?.prerequisites
+      == if units.owners.get(code) == department {
+        described.units.get(code)?.prerequisites
+      } else {
+        (old pool).offers.get(code)?.prerequisites
+      }
+  }
+
+  claim every code, _ in (old pool).turns { pool.turns.has(code) }
+
+  var accepted = List<Text>()
+  for code, unit in described.units {
+    invariant every other: Text {
+      is_done = units.owners.get(other) == department and not _rest.has(other)
+      pool.offers.get(other)?.prerequisites
+        == if is_done {
+          described.units.get(other)?.prerequisites
+        } else {
+          (old pool).offers.get(other)?.prerequisites
+        }
+    }
+
+    invariant every other, _ in (old pool).turns { pool.turns.has(other) }
+
+    if units.owners.get(code) == department {
+      accepted.append(pool.offer(code, unit.prerequisites))
+    }
+  }
+
+  accepted
+}
+
+// Whether every department's file has been received or given up on.
+pub fn Term.is_settled(self) -> Bool {
+  @catalog.owners.all((_, department) => @deliveries.has(department))
+}
+
+// The accepted units, in catalog order.
+pub fn Term.accepted(self) -> Outline {
+  var units = Map<Text, Unit>()
+  for code, department in @catalog.owners {
+    if not @admissions.is_accepted(code) { continue }
+    :received(described) = @deliveries[department] else panic("an accepted unit was received")
+    units[code] = described.units[code]
+  }
+
+  Outline { units }
+}
