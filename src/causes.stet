@@ -1,0 +1,106 @@
+// Works out why units weren't accepted, once every file has been received or given up on.
+import graph { Components, Graph }
+import ./term { Problem, Term }
+
+pub type Cause =
+  | file_failed(department: Text, Problem)
+  | not_described(department: Text)
+  | unknown_prerequisite(Text)
+  // The prerequisite leads back to the unit, or is the unit itself.
+  | circle(prerequisite: Text)
+  // The prerequisite belongs to that department, or depends on a unit that does.
+  | withdrawn_prerequisite(Text, department: Text)
+  // The fault is the origin's, which is the prerequisite or a unit that it depends on.
+  | rejected_prerequisite(Text, origin: Text)
+
+// What's known of the whole graph of prerequisites. A unit's node is its position in the catalog.
+pub type Analysis {
+  // Two units have the same label if each depends on the other.
+  circles: Components,
+  // For each unit, the one whose own fault it's traced to. It's none for an accepted unit.
+  origins: List<Int?>,
+}
+
+pub fn Analysis.new(settled: Term) -> Analysis {
+  owners = settled.catalog.owners
+  needs = Graph.filled_by(owners.size, (edges, node) => {
+    if settled.admissions.offers.get(owners.key_at(node)) is some(offer) {
+      edges.add_all(offer.prerequisites.filter_map(code => owners.position(code)))
+    }
+  })
+
+  circles = needs.strongly_connected_components()
+  var lost = List<Int>(), faulty = List<Int>()
+  for node in 0..owners.size {
+    code = owners.key_at(node)
+    if has_failed_file(settled, code) {
+      lost.push(node)
+    } else if needs.is_on_cycle(circles, node) or not is_fully_known(settled, code) {
+      faulty.push(node)
+    }
+  }
+
+  // The lost units come first, so that whatever depends on a failed file counts as withdrawn.
+  suspects = lost + faulty
+
+  // allow(slow-guard): it's one pass over the suspects, once in a run.
+  origins = needs.first_goal(suspects).map(first => first.map(at => suspects[at]))
+  Analysis { circles, origins }
+}
+
+fn has_failed_file(settled: Term, code: Str) -> Bool {
+  settled.deliveries[settled.catalog.owners[code]] is :failed(_)
+}
+
+// Whether the unit was described, and all of its prerequisites are in the catalog.
+fn is_fully_known(settled: Term, code: Str) -> Bool {
+  offer = settled.admissions.offers.get(code) else return false
+  offer.prerequisites.all(other => settled.catalog.owners.has(other))
+}
+
+// Whether a unit that wasn't accepted belongs to a failed file, or depends on one that does.
+pub fn Analysis.is_withdrawn(self, settled: Term, code: Str) -> Bool {
+  has_failed_file(settled, @origin(settled, code))
+}
+
+fn Analysis.origin(self, settled: Term, code: Str) -> Text {
+  origin = @origins[node_of(settled, code)] else panic("a unit is only held because of a fault")
+  settled.catalog.owners.key_at(origin)
+}
+
+fn node_of(settled: Term, code: Str) -> Int {
+  settled.catalog.owners.position(code) else panic("the unit is in the catalog")
+}
+
+// Returns why a unit of the catalog wasn't accepted. If it was described, there's a cause for each
+// prerequisite that wasn't accepted.
+pub fn Analysis.causes(self, settled: Term, code: Str) -> List<Cause> {
+  claim result.is_empty() == settled.admissions.is_accepted(code)
+
+  offer = settled.admissions.offers.get(code) else {
+    department = settled.catalog.owners[code]
+    return match settled.deliveries[department] {
+      :failed(problem) => [:file_failed(department, problem)]
+      :received(_) => [:not_described(department)]
+    }
+  }
+
+  offer.prerequisites
+    .filter(other => not settled.admissions.is_accepted(other))
+    .map(other => @cause_from(settled, code, other))
+}
+
+fn Analysis.cause_from(self, settled: Term, code: Str, prerequisite: Str) -> Cause {
+  owners = settled.catalog.owners
+  node = owners.position(prerequisite) else return :unknown_prerequisite(prerequisite)
+  if @circles.labels[node] == @circles.labels[node_of(settled, code)] {
+    return :circle(prerequisite)
+  }
+
+  origin = @origin(settled, prerequisite)
+  if has_failed_file(settled, origin) {
+    :withdrawn_prerequisite(prerequisite, owners[origin])
+  } else {
+    :rejected_prerequisite(prerequisite, origin)
+  }
+}

@@ -1,0 +1,56 @@
+import ./catalog
+import ./outline
+
+// Returns a term in which the lost department's file is missing, and the other's has these units.
+fn settled_term(units: Str) -> Term {
+  var settled = Term.new(catalog.parse("A kept\nB kept\nC kept\nD kept\nLOST lost"))
+  _ = settled.record("lost", :failed(:missing))
+  _ = settled.record("kept", :received(outline.parse("{units}\nend")))
+  settled
+}
+
+fn causes_of(settled: Term, code: Str) -> List<Cause> {
+  Analysis.new(settled).causes(settled, code)
+}
+
+fn is_withdrawn(settled: Term, code: Str) -> Bool {
+  Analysis.new(settled).is_withdrawn(settled, code)
+}
+
+test "a failed file is blamed all along a chain" {
+  settled = settled_term("unit A a\nrequires B C\nunit B b\nrequires LOST\nunit C c")
+  expect causes_of(settled, "LOST") == [:file_failed("lost", :missing)]
+  expect causes_of(settled, "B") == [:withdrawn_prerequisite("LOST", "lost")]
+  expect causes_of(settled, "A") == [:withdrawn_prerequisite("B", "lost")]
+  expect causes_of(settled, "C").is_empty()
+  expect is_withdrawn(settled, each("A", "B", "LOST"))
+}
+
+test "a unit that only depends on a circle isn't said to be in it" {
+  settled = settled_term(
+    "unit A a\nrequires B\nunit B b\nrequires C\nunit C c\nrequires B\nunit D d\nrequires D"
+  )
+  expect causes_of(settled, "A") == [:rejected_prerequisite("B", "B")]
+  expect causes_of(settled, "B") == [:circle("C")]
+  expect causes_of(settled, "C") == [:circle("B")]
+  expect causes_of(settled, "D") == [:circle("D")]
+  expect not is_withdrawn(settled, each("A", "B", "C", "D"))
+}
+
+test "a unit that's left out or unknown is blamed all along a chain" {
+  settled = settled_term("unit A a\nrequires B\nunit B b\nrequires C\nunit C c\nrequires X")
+  expect causes_of(settled, "A") == [:rejected_prerequisite("B", "C")]
+  expect causes_of(settled, "C") == [:unknown_prerequisite("X")]
+  expect causes_of(settled, "D") == [:not_described("kept")]
+}
+
+test "a unit with several causes gets them all" {
+  settled = settled_term("unit A a\nrequires X A B LOST C\nunit B b")
+  expect causes_of(settled, "A") == [
+    :unknown_prerequisite("X"),
+    :circle("A"),
+    :withdrawn_prerequisite("LOST", "lost"),
+    :rejected_prerequisite("C", "C"),
+  ]
+  expect is_withdrawn(settled, "A")
+}
