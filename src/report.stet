@@ -1,0 +1,78 @@
+// The rejection report.
+import ./catalog
+import ./causes { Analysis, Cause }
+import ./term { Term }
+
+pub data Rejection { code: Text, is_withdrawn: Bool, causes: List<Cause> }
+
+// A description of a unit that the catalog gives to another department, or doesn't have.
+pub data Stray { code: Text, department: Text }
+
+pub data Report { rejections: List<Rejection>, strays: List<Stray> }
+
+pub fn Report.of(settled: Term) -> Report {
+  // A report that came sooner would reject units whose files may still arrive.
+  require settled.is_settled()
+
+  // It has exactly the units that weren't accepted, in catalog order, and each has a cause.
+  claim result.rejections.map(rejection => rejection.code)
+    == settled.catalog.owners.keys().filter(code => not settled.admissions.is_accepted(code))
+  claim every rejection in result.rejections { not rejection.causes.is_empty() }
+
+  analysis = Analysis.new(settled)
+  codes = settled.catalog.owners.keys().filter(code => not settled.admissions.is_accepted(code))
+  rejections = codes.map(code => Rejection {
+    code,
+    is_withdrawn: analysis.is_withdrawn(settled, code),
+    causes: analysis.causes(settled, code),
+  })
+
+  Report { rejections, strays: strays_of(settled) }
+}
+
+// Strays have no place in the catalog, so they go by their departments' order there.
+fn strays_of(settled: Term) -> List<Stray> {
+  var strays = List<Stray>()
+  for department in settled.catalog.departments() {
+    :received(described) = settled.deliveries[department] else continue
+    for code, _ in described.units {
+      if settled.catalog.owners.get(code) != department { strays.push(Stray { code, department }) }
+    }
+  }
+
+  strays
+}
+
+// Returns the report as text, with a line for each cause.
+pub fn Report.format(self) -> Text {
+  var text = ""
+  for rejection in @rejections {
+    verdict = if rejection.is_withdrawn { "withdrawn" } else { "rejected" }
+    for cause in rejection.causes {
+      text.add("{verdict} {rejection.code}: {describe(cause, rejection.code)}\n")
+    }
+  }
+
+  for stray in @strays {
+    file = catalog.file_name(stray.department)
+    text.add("ignored {stray.code} in {file}: the catalog doesn't give it to that department\n")
+  }
+
+  text
+}
+
+fn describe(cause: Cause, code: Str) -> Text {
+  match cause {
+    :file_failed(department, problem) => problem.describe(department)
+    :not_described(department) => "{catalog.file_name(department)} doesn't describe it"
+    :unknown_prerequisite(other) => "requires {other}, which isn't in the catalog"
+    :circle(other) if other == code => "requires itself"
+    :circle(other) => "requires {other}, which leads back to it in a circle"
+    :withdrawn_prerequisite(other, department) =>
+      "requires {other}, which is withdrawn because {catalog.file_name(department)} failed"
+    :rejected_prerequisite(other, origin) if origin == other =>
+      "requires {other}, which is rejected"
+    :rejected_prerequisite(other, origin) =>
+      "requires {other}, which is rejected because of {origin}"
+  }
+}

@@ -1,0 +1,145 @@
+import random
+import ./outline
+
+test "the report follows the catalog, and has a line for each cause" {
+  var settled = Term.new(catalog.parse("Z1 z\nA1 a\nM1 m\nZ2 z\nA2 a\nZ3 z\nA3 a\nA4 a\nZ4 z"))
+  a = "unit A4 t\nunit A2 t\nrequires Z2\nunit A1 t\nrequires A1 X9\nunit M1 t\nend"
+  z = "unit Z1 t\nrequires M1 Z3\nunit Z2 t\nrequires A2 A4\nunit Z3 t\nrequires A3\nunit Z9 t\n"
+    + "unit Z4 t\nrequires A4\nend"
+  _ = settled.record("m", :failed(:flawed(:half_written)))
+  _ = settled.record("a", :received(outline.parse(a)))
+  _ = settled.record("z", :received(outline.parse(z)))
+  expect Report.of(settled).format() == """
+    withdrawn Z1: requires M1, which is withdrawn because m.outline failed
+    withdrawn Z1: requires Z3, which is rejected because of A3
+    rejected A1: requires itself
+    rejected A1: requires X9, which isn't in the catalog
+    withdrawn M1: m.outline is half written (it has no 'end' line)
+    rejected Z2: requires A2, which leads back to it in a circle
+    rejected A2: requires Z2, which leads back to it in a circle
+    rejected Z3: requires A3, which is rejected
+    rejected A3: a.outline doesn't describe it
+    ignored Z9 in z.outline: the catalog doesn't give it to that department
+    ignored M1 in a.outline: the catalog doesn't give it to that department
+
+    """
+}
+
+// The model's college. Unit n is "Un", and one past the last unit isn't in the catalog.
+data College { units: List<ModelUnit>, failed_department: Int }
+data ModelUnit { department: Int, is_described: Bool, needs: List<Int> }
+
+const department_count = 4
+
+fn random_college(edit rng: random.Rng) -> College {
+  size = 1 + rng.below(9)
+  var units = List<ModelUnit>()
+  for _ in 0..size {
+    var needs = List<Int>()
+    for _ in 0..rng.below(3) { needs.push_unique(rng.below(size + 1)) }
+    units.push(ModelUnit {
+      department: rng.below(department_count),
+      is_described: rng.below(10) > 0,
+      needs,
+    })
+  }
+
+  College { units, failed_department: rng.below(department_count * 2) }
+}
+
+fn College.is_lost(self, unit: Int) -> Bool { @units.get(unit)?.department == @failed_department }
+
+// The prerequisites that the importer gets to hear of.
+fn College.needs(self, unit: Int) -> List<Int> {
+  if @is_heard_of(unit) { @units[unit].needs } else { [] }
+}
+
+fn College.is_heard_of(self, unit: Int) -> Bool {
+  unit < @units.size and @units[unit].is_described and not @is_lost(unit)
+}
+
+// The unit, and all that it depends on.
+fn College.chain(self, unit: Int) -> List<Int> {
+  var chain: List<Int> = [unit]
+  for _ in @units {
+    for other in copy chain {
+      for needed in @needs(other) { chain.push_unique(needed) }
+    }
+  }
+
+  chain
+}
+
+fn College.is_at_fault(self, unit: Int) -> Bool {
+  not @is_heard_of(unit)
+    or @needs(unit).any(other => other == @units.size or @chain(other).has(unit))
+}
+
+fn College.goes_through(self, unit: Int) -> Bool {
+  not @chain(unit).any(other => @is_at_fault(other))
+}
+
+fn College.is_withdrawn(self, unit: Int) -> Bool { @chain(unit).any(other => @is_lost(other)) }
+
+fn College.causes(self, unit: Int) -> List<Cause> {
+  department = "d{@units[unit].department}"
+  if @is_lost(unit) { return [:file_failed(department, :missing)] }
+  if not @is_heard_of(unit) { return [:not_described(department)] }
+  @needs(unit).filter(other => not @goes_through(other)).map(other => @cause_from(unit, other))
+}
+
+fn College.cause_from(self, unit: Int, needed: Int) -> Cause {
+  if needed == @units.size { return :unknown_prerequisite("U{needed}") }
+  if @chain(needed).has(unit) { return :circle("U{needed}") }
+  if @is_withdrawn(needed) {
+    return :withdrawn_prerequisite("U{needed}", "d{@failed_department}")
+  }
+
+  origin = @chain(needed).filter(other => @is_at_fault(other)).min() else panic("it was rejected")
+  :rejected_prerequisite("U{needed}", "U{origin}")
+}
+
+fn College.rejections(self) -> List<Rejection> {
+  var rejections = List<Rejection>()
+  for unit in 0..@units.size {
+    if @goes_through(unit) { continue }
+    rejections.push(Rejection {
+      code: "U{unit}",
+      is_withdrawn: @is_withdrawn(unit),
+      causes: @causes(unit),
+    })
+  }
+
+  rejections
+}
+
+fn College.import_in_random_order(self, edit rng: random.Rng) -> Term {
+  var listing = "", files = List.filled(department_count, Text())
+  for n, unit in @units {
+    listing.add("U{n} d{unit.department}\n")
+    if not unit.is_described { continue }
+    files[unit.department].add("unit U{n} Title\n")
+    for other in unit.needs { files[unit.department].add("requires U{other}\n") }
+  }
+
+  var settled = Term.new(catalog.parse(listing)), order = List.filled_by(department_count, d => d)
+  rng.shuffle(edit order)
+  for d in order {
+    described = outline.parse("{files[d]}end")
+    _ = settled.record(
+      "d{d}",
+      if d == @failed_department { :failed(:missing) } else { :received(described) },
+    )
+  }
+
+  settled
+}
+
+test "the report matches a plain model, whichever file finishes first" {
+  var rng = random.new(1)
+  for _ in 0..3_000 {
+    college = random_college(edit rng)
+    expect Report.of(college.import_in_random_order(edit rng))
+      == Report { rejections: college.rejections(), strays: [] }
+  }
+}
