@@ -1,17 +1,30 @@
-// outline-import CATALOG
+// outline-import CATALOG INBOX
 //
-// Lists the outline files that CATALOG calls for.
+// Imports the outline files in INBOX that CATALOG calls for, and reports the units that it rejects.
 import cli
 import io
 import system
 import ./catalog { Catalog }
+import ./inbox { Inbox, Stopped }
+import ./report { Report }
+import ./worker
 
 // Imports the departments' course outlines.
 data Options {
-  catalog: cli.File,  // the term's units and their departments, in order
+  catalog: cli.File,            // the term's units and their departments, in order
+  inbox: cli.File,              // the folder that the departments drop their files in
+  jobs: Jobs = 8,               // how many files to read at once
+  read_timeout: Timeout = 30s,  // how long one attempt to read a file may take
 }
 
-Options is cli.Cli { catalog as "CATALOG" }
+Options is cli.Cli {
+  catalog as "CATALOG"
+  inbox as "INBOX"
+  read_timeout as "--read-timeout DURATION"
+}
+
+type Jobs = Size where it >= 1, "has to be at least 1"
+type Timeout = Duration where it > 0s, "has to be more than 0s"
 
 // The import can't begin until the registrar changes something.
 data Refusal { message: Text }
@@ -23,13 +36,38 @@ fn read_catalog(file: cli.File) -> Catalog {
   }
 }
 
+// A mistyped inbox would otherwise look like one that no department had delivered to.
+fn open_inbox(options: Options) -> Inbox {
+  _ = io.Folder.open_to_read(options.inbox.path()) catch e {
+    fail Refusal { message: e.unquoted() }
+  }
+
+  Inbox.new(options.inbox.path(), options.read_timeout)
+}
+
+fn run(options: Options) -> u8 {
+  job = worker.Job {
+    catalog: read_catalog(options.catalog),
+    inbox: open_inbox(options),
+    max_reads: options.jobs,
+  }
+
+  rejections = Report.of(worker.run(job)).format()
+  io.write_stdout(rejections)
+  if rejections.is_empty() { 0 } else { 1 }
+}
+
 fn complain(exit_code: u8, message: Str) -> u8 {
   io.report(exit_code, "outline-import: {system.unquoted_line(message)}")
 }
 
 fn main() -> u8 {
   options = cli.read<Options>("outline-import") catch e { return cli.report(e) }
-  units = read_catalog(options.catalog) catch refusal { return complain(2, refusal.message) }
-  for department in units.departments() { Console.print(catalog.file_name(department)) }
-  0
+  run(options) catch e {
+    match e {
+      Refusal(refusal) => complain(2, refusal.message)
+      io.Error(error) => complain(3, error.unquoted())
+      Stopped(_) => complain(3, "stopped")
+    }
+  }
 }
