@@ -13,6 +13,7 @@ import ./worker
 data Options {
   catalog: cli.File,            // the term's units and their departments, in order
   inbox: cli.File,              // the folder that the departments drop their files in
+  deadline: Patience = 10m,     // how long to wait for files that are missing or broken
   jobs: Jobs = 8,               // how many files to read at once
   read_timeout: Timeout = 30s,  // how long one attempt to read a file may take
 }
@@ -20,9 +21,11 @@ data Options {
 Options is cli.Cli {
   catalog as "CATALOG"
   inbox as "INBOX"
+  deadline as "--deadline DURATION"
   read_timeout as "--read-timeout DURATION"
 }
 
+type Patience = Duration where it >= 0s, "can't be negative"
 type Jobs = Size where it >= 1, "has to be at least 1"
 type Timeout = Duration where it > 0s, "has to be more than 0s"
 
@@ -50,6 +53,7 @@ fn run(options: Options) -> u8 {
     catalog: read_catalog(options.catalog),
     inbox: open_inbox(options),
     max_reads: options.jobs,
+    deadline: Clock.monotonic() + options.deadline,
   }
 
   rejections = Report.of(worker.run(job)).format()

@@ -1,6 +1,8 @@
 // These tests run the real main on a simulated machine, and play the departments.
+import tasks
 import server/scenarios {
-  CommandResult, HostProcess, run_command, set_disk_fault, start_command, wait, write_file,
+  CommandResult, HostProcess, main_host, run_command, set_disk_fault, start_command, wait,
+  write_file,
 }
 
 with scenarios
@@ -26,8 +28,11 @@ fn with_college(scene: fn()) {
   scenarios.run(main, autostart: false, files: files, scene)
 }
 
-fn run_import(options: Str = "") -> CommandResult { run_command("catalog inbox {options}") }
-fn start_import(options: Str = "") -> HostProcess { start_command("catalog inbox {options}") }
+// Each run has a deadline of a minute.
+fn command(options: Str) -> Text { "catalog inbox --deadline 1m {options}" }
+
+fn run_import(options: Str = "") -> CommandResult { run_command(command(options)) }
+fn start_import(options: Str = "") -> HostProcess { start_command(command(options)) }
 
 // The units that a run has said are accepted, in the order that it said so.
 fn announced(stdout: Str) -> List<Text> {
@@ -76,6 +81,155 @@ test "a failed file takes its own units and their dependents with it, and no oth
     result = run_import()
     expect result.exit_code == 1
     expect result.stdout == "accepted ART1\n{report_without_math(problem)}"
+  })
+}
+
+test "units are held for a late file, and the run ends as soon as it's read" {
+  with_college(() => {
+    deliver([:art, :chemistry, :physics])
+    process = start_import()
+    wait(20s)
+    expect process.stdout() == "accepted ART1\n"
+    deliver([:math])
+    expect process.wait_for_exit(6s) == 0
+    expect announced(process.stdout()) == ["ART1", "MATH1", "MATH2", "PHYS1", "CHEM1"]
+  })
+}
+
+test "a file that's half written, then invalid, then mended is imported" {
+  with_college(() => {
+    deliver([:art, :chemistry, :physics])
+    process = start_import()
+    for contents in ["unit MATH1 Calculus\nunit MATH2 Algebra\n", "unit MATH1\nend\n"] {
+      wait(10s)
+      write_file(Department.math.path(), contents)
+    }
+
+    wait(10s)
+    expect process.stdout() == "accepted ART1\n"
+    deliver([:math])
+    expect process.wait_for_exit(6s) == 0
+    expect process.stderr() == """
+      waiting: math.outline is missing
+      waiting: math.outline is half written (it has no 'end' line)
+      waiting: math.outline is invalid (line 1: expected 'unit CODE TITLE', 'requires CODE...' or 'end')
+
+      """
+  })
+}
+
+test "an unreadable file is tried again until the deadline" {
+  is_mended = each(true, false)
+  with_college(() => {
+    deliver(Department.all)
+    main_host().edit_disk(disk => disk.denied = [Department.math.path()])
+    process = start_import()
+    wait(30s)
+    if is_mended { main_host().edit_disk(disk => disk.denied = []) }
+    expect process.wait_for_exit(31s) == if is_mended { 0 } else { 1 }
+    expect printed_report(process.stdout())
+      == if is_mended { "" } else { report_without_math("is unreadable (access is denied)") }
+  })
+}
+
+test "a file that never comes is given up on at the deadline, and no sooner" {
+  with_college(() => {
+    deliver([:art, :chemistry, :physics])
+    process = start_import()
+    expect process.wait_for_exit(59900ms) is none
+    expect process.wait_for_exit(1s) == 1
+    expect process.stdout() == "accepted ART1\n{report_without_math("is missing")}"
+  })
+}
+
+test "a file that comes just before the deadline is imported" {
+  with_college(() => {
+    deliver([:art, :chemistry, :physics])
+    process = start_import()
+    wait(59990ms)
+    deliver([:math])
+    expect process.wait_for_exit(1s) == 0
+  })
+}
+
+test "with a deadline of 0s, each file is tried once" {
+  with_college(() => {
+    deliver([:art, :chemistry, :physics])
+    expect run_command("catalog inbox --deadline 0s") == CommandResult {
+      exit_code: 1,
+      stdout: "accepted ART1\n{report_without_math("is missing")}",
+    }
+  })
+}
+
+test "a circle is rejected without waiting for the deadline" {
+  with_college(() => {
+    deliver([:art, :chemistry, :physics])
+    write_file(Department.math.path(), "unit MATH1 A\nunit MATH2 B\n requires MATH1 PHYS1\nend")
+    process = start_import()
+    expect process.wait_for_exit(1s) == 1
+    expect announced(process.stdout()).sorted() == ["ART1", "MATH1"]
+    expect printed_report(process.stdout()) == """
+      rejected CHEM1: requires PHYS1, which is rejected
+      rejected PHYS1: requires MATH2, which leads back to it in a circle
+      rejected MATH2: requires PHYS1, which leads back to it in a circle
+
+      """
+  })
+}
+
+// How a department behaves. The deadline is at 60 s.
+type Habit =
+  | punctual
+  | late(Seconds)
+  | writes_slowly(Seconds)
+  | gives_up_halfway
+  | absent
+  | too_late
+
+type Seconds = Int where 0 <= it <= 59
+
+fn Habit.is_in_time(self) -> Bool { self is :punctual | :late(_) | :writes_slowly(_) }
+
+fn play(department: Department, habit: Habit) {
+  if habit is :writes_slowly(_) | :gives_up_halfway {
+    write_file(department.path(), department.contents.trim_suffix("end\n"))
+  }
+
+  match habit {
+    :punctual => {}
+    :late(seconds) | :writes_slowly(seconds) => wait(1s * seconds)
+    :too_late => wait(61s)
+    :gives_up_halfway | :absent => return
+  }
+
+  deliver([department])
+}
+
+test "departments deliver late, broken or never, all at the same time" (
+  art: Habit,
+  chemistry: Habit,
+  math: Habit,
+  physics: Habit,
+) {
+  habits = [art, chemistry, math, physics]
+  fates: [(Str, Bool)] = [
+    ("CHEM1", chemistry.is_in_time() and physics.is_in_time() and math.is_in_time()),
+    ("ART1", art.is_in_time()),
+    ("PHYS1", physics.is_in_time() and math.is_in_time()),
+    ("MATH2", math.is_in_time()),
+    ("MATH1", math.is_in_time()),
+  ]
+  accepted = fates.filter(fate => fate.1).map(fate => copy fate.0)
+  withdrawn = fates.filter(fate => not fate.1).map(fate => "withdrawn {fate.0}")
+  with_college(() => {
+    (result, _) = tasks.all(
+      () => run_import("--jobs 2"),
+      () => tasks.each_index(habits.size, i => play(Department.all[i], habits[i])),
+    )
+    expect announced(result.stdout).sorted() == accepted.sorted()
+    expect printed_report(result.stdout).lines().map(line => copy line.cut(':').0) == withdrawn
+    expect result.exit_code == if withdrawn.is_empty() { 0 } else { 1 }
   })
 }
 

@@ -3,12 +3,14 @@
 import io
 import queue
 import semaphore
+import system
 import tasks
 import ./catalog { Catalog }
 import ./inbox { Inbox, Stopped }
-import ./term { Delivery, Term }
+import ./retry
+import ./term { Delivery, Problem, Term }
 
-pub data Job { catalog: Catalog, inbox: Inbox, max_reads: Size }
+pub data Job { catalog: Catalog, inbox: Inbox, max_reads: Size, deadline: MonotonicTime }
 
 shared port ReadSlots = semaphore.Semaphore
 
@@ -24,7 +26,7 @@ pub fn run(job: Job) -> Term {
           announce(state.record(department, delivery))
         },
         () => tasks.each_index(departments.size, i => {
-          delivery = attempt(job, departments[i])
+          delivery = fetch(job, departments[i])
           if not queue.put(finished, (departments[i], delivery)) { fail Stopped {} }
         }),
       )
@@ -32,6 +34,26 @@ pub fn run(job: Job) -> Term {
   }
 
   state
+}
+
+// Tries a department's file until it's whole, or until the deadline has passed. Even an invalid
+// file is tried again, since its department may mend it.
+fn fetch(job: Job, department: Str) -> Delivery {
+  var failures = 0, last_problem: Problem? = none
+  loop {
+    began = Clock.monotonic()
+    delivery = attempt(job, department)
+    :failed(problem) = delivery else return delivery
+    failures += 1
+    times = retry.Attempt { began, ended: Clock.monotonic() }
+    pause = retry.pause_after(times, failures, job.deadline) else return delivery
+    if last_problem != problem {
+      Log.line("waiting: {system.unquoted_line(problem.describe(department))}")
+      last_problem = problem
+    }
+
+    if tasks.sleep(pause) is not :woke { fail Stopped {} }
+  }
 }
 
 fn attempt(job: Job, department: Str) -> Delivery {
