@@ -1,11 +1,13 @@
-// outline-import CATALOG INBOX
+// outline-import CATALOG INBOX OUT
 //
-// Imports the outline files in INBOX that CATALOG calls for, and reports the units that it rejects.
+// Imports the outline files in INBOX that CATALOG calls for, and writes the accepted units and the
+// rejection report to OUT.
 import cli
 import io
 import system
 import ./catalog { Catalog }
 import ./inbox { Inbox, Stopped }
+import ./records { Records, Refusal }
 import ./report { Report }
 import ./worker
 
@@ -13,6 +15,7 @@ import ./worker
 data Options {
   catalog: cli.File,            // the term's units and their departments, in order
   inbox: cli.File,              // the folder that the departments drop their files in
+  out: cli.File,                // the folder for this import's results
   deadline: Patience = 10m,     // how long to wait for files that are missing or broken
   jobs: Jobs = 8,               // how many files to read at once
   read_timeout: Timeout = 30s,  // how long one attempt to read a file may take
@@ -21,21 +24,19 @@ data Options {
 Options is cli.Cli {
   catalog as "CATALOG"
   inbox as "INBOX"
+  out as "OUT"
   deadline as "--deadline DURATION"
   read_timeout as "--read-timeout DURATION"
 }
 
 type Patience = Duration where it >= 0s, "can't be negative"
-type Jobs = Size where it >= 1, "has to be at least 1"
+type Jobs = Int where it >= 1
 type Timeout = Duration where it > 0s, "has to be more than 0s"
 
-// The import can't begin until the registrar changes something.
-data Refusal { message: Text }
-
-fn read_catalog(file: cli.File) -> Catalog {
-  contents = io.read(file.path()) catch e { fail Refusal { message: e.unquoted() } }
+fn read_catalog(options: Options) -> Catalog {
+  contents = io.read(options.catalog.path()) catch e { fail Refusal { message: e.unquoted() } }
   catalog.parse(contents) catch mistake {
-    fail Refusal { message: "{file.text()}: {mistake.describe()}" }
+    fail Refusal { message: "{options.catalog.text()}: {mistake.describe()}" }
   }
 }
 
@@ -48,15 +49,31 @@ fn open_inbox(options: Options) -> Inbox {
   Inbox.new(options.inbox.path(), options.read_timeout)
 }
 
+// No result may overwrite an input, or be taken for one.
+fn check_apart(options: Options) {
+  (inbox_path, out_path) = (options.inbox.path(), options.out.path())
+  if io.is_within(out_path, inbox_path) or io.is_within(inbox_path, out_path) {
+    fail Refusal { message: "INBOX and OUT have to be separate folders" }
+  }
+
+  if io.is_within(options.catalog.path(), out_path) {
+    fail Refusal { message: "CATALOG can't be in OUT" }
+  }
+}
+
 fn run(options: Options) -> u8 {
   job = worker.Job {
-    catalog: read_catalog(options.catalog),
+    catalog: read_catalog(options),
     inbox: open_inbox(options),
     max_reads: options.jobs,
     deadline: Clock.monotonic() + options.deadline,
   }
 
-  rejections = Report.of(worker.run(job)).format()
+  check_apart(options)
+  out = Records.open(options.out.path())
+  settled = worker.run(job)
+  rejections = Report.of(settled).format()
+  out.finish(settled.accepted(), rejections)
   io.write_stdout(rejections)
   if rejections.is_empty() { 0 } else { 1 }
 }

@@ -1,8 +1,8 @@
 // These tests run the real main on a simulated machine, and play the departments.
 import tasks
 import server/scenarios {
-  CommandResult, HostProcess, main_host, run_command, set_disk_fault, start_command, wait,
-  write_file,
+  CommandResult, HostProcess, main_host, read_file, run_command, set_disk_fault, start_command,
+  wait, write_file,
 }
 
 with scenarios
@@ -29,7 +29,7 @@ fn with_college(scene: fn()) {
 }
 
 // Each run has a deadline of a minute.
-fn command(options: Str) -> Text { "catalog inbox --deadline 1m {options}" }
+fn command(options: Str) -> Text { "catalog inbox out --deadline 1m {options}" }
 
 fn run_import(options: Str = "") -> CommandResult { run_command(command(options)) }
 fn start_import(options: Str = "") -> HostProcess { start_command(command(options)) }
@@ -155,7 +155,7 @@ test "a file that comes just before the deadline is imported" {
 test "with a deadline of 0s, each file is tried once" {
   with_college(() => {
     deliver([:art, :chemistry, :physics])
-    expect run_command("catalog inbox --deadline 0s") == CommandResult {
+    expect run_command("catalog inbox out --deadline 0s") == CommandResult {
       exit_code: 1,
       stdout: "accepted ART1\n{report_without_math("is missing")}",
     }
@@ -261,10 +261,67 @@ test "no more files are read at once than --jobs allows" {
 
 test "a wrong catalog, inbox or option is refused" {
   with_college(() => {
-    expect run_command("nothing inbox") == refusal("nothing: no such file or folder")
-    expect run_command("catalog nothing") == refusal("nothing: no such file or folder")
+    expect run_command("nothing inbox out") == refusal("nothing: no such file or folder")
+    expect run_command("catalog nothing out") == refusal("nothing: no such file or folder")
     expect run_import("--jobs 0").exit_code == 2 and run_import("--read-timeout 0s").exit_code == 2
     write_file("catalog", "A a\nA b\n")
     expect run_import() == refusal("catalog: line 2: A is listed twice")
+  })
+}
+
+test "the accepted units and the report are saved, in catalog order" {
+  with_college(() => {
+    deliver([:art, :math, :chemistry])
+    result = run_import()
+    expect read_file("out/accepted.outline")
+      == "unit ART1 Drawing\nunit MATH2 Algebra\n  requires MATH1\nunit MATH1 Calculus\nend\n"
+    expect printed_report(result.stdout) == """
+      withdrawn CHEM1: requires PHYS1, which is withdrawn because physics.outline failed
+      withdrawn PHYS1: physics.outline is missing
+
+      """
+    expect read_file("out/report.txt") == printed_report(result.stdout)
+  })
+}
+
+test "a finished import is final, and a new folder starts another" {
+  with_college(() => {
+    deliver([:art, :chemistry, :physics])
+    expect run_import().exit_code == 1
+    deliver([:math])
+    expect run_import()
+      == refusal("this import has finished: see out/report.txt, or name a new folder")
+    expect read_file("out/report.txt") == report_without_math("is missing")
+    expect run_command("catalog inbox again").exit_code == 0
+  })
+}
+
+test "two workers can't share an import" {
+  with_college(() => {
+    first = start_import()
+    wait(1s)
+    expect run_import() == refusal("another import is running in out")
+    deliver(Department.all)
+    expect first.wait_for_exit(6s) == 0
+  })
+}
+
+test "the results are kept apart from the inputs" {
+  with_college(() => {
+    for out in ["inbox", "inbox/out", "."] {
+      expect run_command("catalog inbox {out}")
+        == refusal("INBOX and OUT have to be separate folders")
+    }
+
+    write_file("out/accepted.outline", listing)
+    expect run_command("out/accepted.outline inbox out") == refusal("CATALOG can't be in OUT")
+  })
+}
+
+test "an empty catalog is an import of nothing" {
+  with_college(() => {
+    write_file("catalog", "")
+    expect run_import() == CommandResult {}
+    expect read_file("out/accepted.outline") == "end\n" and read_file("out/report.txt") == ""
   })
 }

@@ -10,7 +10,7 @@ import ./inbox { Inbox, Stopped }
 import ./retry
 import ./term { Delivery, Problem, Term }
 
-pub data Job { catalog: Catalog, inbox: Inbox, max_reads: Size, deadline: MonotonicTime }
+pub data Job { catalog: Catalog, inbox: Inbox, max_reads: Int, deadline: MonotonicTime }
 
 shared port ReadSlots = semaphore.Semaphore
 
@@ -18,7 +18,7 @@ shared port ReadSlots = semaphore.Semaphore
 pub fn run(job: Job) -> Term {
   departments = job.catalog.departments()
   var state = Term.new(job.catalog)
-  with ReadSlots = semaphore.Semaphore.new(job.max_reads) {
+  with ReadSlots = semaphore.Semaphore.new(min(job.max_reads, departments.size)) {
     queue.Queue<(Text, Delivery)>.new(departments.size).with_handle(finished => {
       _ = tasks.all(
         () => for _ in departments {

@@ -5,4 +5,4 @@ set -e
 mkdir inbox
 printf 'MATH1 math\n' > catalog
 printf 'unit MATH1 Calculus\nend\n' > inbox/math.outline
-test "$("$PROGRAM" catalog inbox)" = 'accepted MATH1'
+test "$("$PROGRAM" catalog inbox out)" = 'accepted MATH1'
