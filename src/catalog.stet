@@ -32,4 +32,9 @@ fn is_department(word: Str) -> Bool {
 // Each department once, in the order that the catalog first names them.
 pub fn Catalog.departments(self) -> List<Text> { Set.of(@owners.values()).keys() }
 
+// Returns the contents of a file that has this catalog.
+pub fn Catalog.format(self) -> Text {
+  @owners.map((code, department) => "{code} {department}\n").join("")
+}
+
 pub fn file_name(department: Str) -> Text { "{department}.outline" }

@@ -20,7 +20,7 @@ pub fn Inbox.read(self, department: Str) -> Delivery {
     return :failed(match e {
       io.Error { reason: :missing, .. } => :missing
       io.Error(error) => :unreadable("{error.reason}")
-      cores.Interrupted(_) => :unreadable("no answer in {@read_timeout}")
+      cores.Interrupted(_) => :hung(@read_timeout)
     })
   }
 

@@ -15,7 +15,7 @@ import ./worker
 data Options {
   catalog: cli.File,            // the term's units and their departments, in order
   inbox: cli.File,              // the folder that the departments drop their files in
-  out: cli.File,                // the folder for this import's results
+  out: cli.File,                // the folder for this import's progress and results
   deadline: Patience = 10m,     // how long to wait for files that are missing or broken
   jobs: Jobs = 8,               // how many files to read at once
   read_timeout: Timeout = 30s,  // how long one attempt to read a file may take
@@ -62,18 +62,20 @@ fn check_apart(options: Options) {
 }
 
 fn run(options: Options) -> u8 {
+  units = read_catalog(options)
+  source = open_inbox(options)
+  check_apart(options)
   job = worker.Job {
-    catalog: read_catalog(options),
-    inbox: open_inbox(options),
+    catalog: units,
+    inbox: source,
+    records: Records.open(options.out.path(), units),
     max_reads: options.jobs,
     deadline: Clock.monotonic() + options.deadline,
   }
 
-  check_apart(options)
-  out = Records.open(options.out.path())
   settled = worker.run(job)
   rejections = Report.of(settled).format()
-  out.finish(settled.accepted(), rejections)
+  job.records.finish(settled.accepted(), rejections)
   io.write_stdout(rejections)
   if rejections.is_empty() { 0 } else { 1 }
 }

@@ -1,8 +1,8 @@
 // These tests run the real main on a simulated machine, and play the departments.
 import tasks
 import server/scenarios {
-  CommandResult, HostProcess, main_host, read_file, run_command, set_disk_fault, start_command,
-  wait, write_file,
+  CommandResult, HostProcess, main_host, power_loss, read_file, remove_file, run_command,
+  set_disk_fault, start_command, wait, write_file,
 }
 
 with scenarios
@@ -53,6 +53,21 @@ fn report_without_math(problem: Str) -> Text {
 
     """
 }
+
+const accepted_without_physics = """
+  unit ART1 Drawing
+  unit MATH2 Algebra
+    requires MATH1
+  unit MATH1 Calculus
+  end
+
+  """
+
+const report_without_physics = """
+  withdrawn CHEM1: requires PHYS1, which is withdrawn because physics.outline failed
+  withdrawn PHYS1: physics.outline is missing
+
+  """
 
 fn refusal(message: Str) -> CommandResult {
   CommandResult { exit_code: 2, stderr: "outline-import: {message}\n" }
@@ -152,7 +167,21 @@ test "a file that comes just before the deadline is imported" {
   })
 }
 
-test "with a deadline of 0s, each file is tried once" {
+test "a passing error at the deadline doesn't cost a department its units" {
+  with_college(() => {
+    deliver([:art, :chemistry, :physics])
+    process = start_import()
+    wait(59s)
+    deliver([:math])
+    main_host().edit_disk(disk => disk.denied = [Department.math.path()])
+    wait(1150ms)
+    main_host().edit_disk(disk => disk.denied = [])
+    expect process.wait_for_exit(1s) == 0
+    expect process.stderr().contains("math.outline is unreadable")
+  })
+}
+
+test "with a deadline of 0s, no file is waited for" {
   with_college(() => {
     deliver([:art, :chemistry, :physics])
     expect run_command("catalog inbox out --deadline 0s") == CommandResult {
@@ -273,13 +302,8 @@ test "the accepted units and the report are saved, in catalog order" {
   with_college(() => {
     deliver([:art, :math, :chemistry])
     result = run_import()
-    expect read_file("out/accepted.outline")
-      == "unit ART1 Drawing\nunit MATH2 Algebra\n  requires MATH1\nunit MATH1 Calculus\nend\n"
-    expect printed_report(result.stdout) == """
-      withdrawn CHEM1: requires PHYS1, which is withdrawn because physics.outline failed
-      withdrawn PHYS1: physics.outline is missing
-
-      """
+    expect read_file("out/accepted.outline") == accepted_without_physics
+    expect printed_report(result.stdout) == report_without_physics
     expect read_file("out/report.txt") == printed_report(result.stdout)
   })
 }
@@ -323,5 +347,102 @@ test "an empty catalog is an import of nothing" {
     write_file("catalog", "")
     expect run_import() == CommandResult {}
     expect read_file("out/accepted.outline") == "end\n" and read_file("out/report.txt") == ""
+  })
+}
+
+// Runs an import until it has math's and art's files, and then cuts the power.
+fn interrupt_import() {
+  deliver([:art, :math])
+  process = start_import()
+  wait(50s)
+  expect announced(process.stdout()).sorted() == ["ART1", "MATH1", "MATH2"]
+  power_loss()
+}
+
+test "the next run keeps what was received, and waits afresh for the rest" {
+  with_college(() => {
+    interrupt_import()
+    remove_file(Department.art.path())
+    write_file(Department.math.path(), "unit MATH1 Changed\n  requires MATH1\nend\n")
+    write_file("catalog", "# A comment doesn't make it another catalog.\n{listing}")
+    process = start_import()
+    wait(50s)
+    deliver([:chemistry, :physics])
+    expect process.wait_for_exit(6s) == 0
+    expect announced(process.stdout()) == ["ART1", "MATH1", "MATH2", "PHYS1", "CHEM1"]
+  })
+}
+
+test "an import isn't picked up with another catalog, or from a damaged copy" {
+  with_college(() => {
+    interrupt_import()
+    write_file("catalog", listing.lines().reversed().join("\n"))
+    expect run_import() == refusal(
+      "this import began with another catalog: see out/catalog.txt, or name a new folder"
+    )
+    write_file("catalog", listing)
+    write_file("out/received/art.outline", "unit ART1")
+    expect run_import()
+      == refusal("out/received/art.outline is damaged: remove it, or name a new folder")
+  })
+}
+
+test "a full disk stops the worker, and isn't blamed on a department" {
+  with_college(() => {
+    process = start_import()
+    wait(1s)
+    deliver(Department.all)
+    set_disk_fault(:full)
+    expect process.wait_for_exit(6s) == 3
+    expect process.stdout() == "" and read_file("out/report.txt") is none
+    set_disk_fault(:ok)
+    expect run_import().exit_code == 0
+  })
+}
+
+// Finishes the import, unless an earlier run did.
+fn finish_import() {
+  if read_file("out/report.txt") is none { expect run_import().exit_code <= 1 }
+}
+
+test "whatever crashes or fails, the results are those of an undisturbed run" {
+  with_college(() => {
+    deliver([:art, :math, :chemistry])
+    write_file(Department.physics.path(), "end\n")
+    _ = simulate(() => run_import())
+    finish_import()
+    expect read_file("out/accepted.outline") == accepted_without_physics
+    expect read_file("out/report.txt") == """
+      rejected CHEM1: requires PHYS1, which is rejected
+      rejected PHYS1: physics.outline doesn't describe it
+
+      """
+    for department in [Department.art, :math, :chemistry] {
+      expect read_file(department.path()) == department.contents
+    }
+  })
+}
+
+// This leaves out disk errors. If they go on through the deadline, the worker can't tell a missing
+// file from an unreadable one, and rightly reports it as unreadable.
+test "a crash while a file is awaited or given up on doesn't change the results" {
+  with_college(() => {
+    deliver([:art, :math, :chemistry])
+    _ = simulate(except: [:error], () => run_import())
+    finish_import()
+    expect read_file("out/accepted.outline") == accepted_without_physics
+    expect read_file("out/report.txt") == report_without_physics
+  })
+}
+
+test "whatever crashes or fails, a unit that was announced stays accepted" {
+  with_college(() => {
+    deliver(Department.all)
+    first = simulate(() => run_import())
+    for department in Department.all { remove_file(department.path()) }
+    power_loss()
+    finish_import()
+    accepted = read_file("out/accepted.outline") else panic("the import has finished")
+    for code in announced(first.stdout) { expect accepted.contains("unit {code} ") }
   })
 }

@@ -1,8 +1,13 @@
-// The folder in which an import keeps its results:
+// The folder in which an import keeps its progress and its results:
 //
+//     catalog.txt        the catalog that the import began with
+//     received/          a copy of each outline that has been read whole
 //     accepted.outline   the accepted units
 //     report.txt         the rejection report, which is written last and marks the import finished
+//
+// Failures aren't saved. Until the report is written, a file that has failed may yet be received.
 import io
+import ./catalog { Catalog }
 import ./outline { Outline }
 
 // The import can't begin until the registrar changes something.
@@ -11,11 +16,15 @@ pub data Refusal { message: Text }
 // The system releases the lock however the process ends, so it's never left stale.
 pub type Records { folder: Path, _lock: io.Lock }
 
-pub fn Records.open(folder: Path) -> Records {
+// Begins an import of this catalog, or picks up the one that was interrupted.
+pub fn Records.open(folder: Path, units: Catalog) -> Records {
   io.make_folders(folder)
   lock = io.lock("{folder}/", 0s) catch io.Error { reason: :busy, .. } {
     fail Refusal { message: "another import is running in {folder.display()}" }
   }
+
+  // A run that was killed may have left files that a power failure would still lose.
+  io.sync_tree(folder)
 
   records = Records { folder, _lock: lock }
   if io.exists(records.report_file()) {
@@ -24,7 +33,39 @@ pub fn Records.open(folder: Path) -> Records {
     }
   }
 
+  records.keep_catalog(units)
+  io.make_folders("{folder}/received")
   records
+}
+
+// With another catalog, the copies might be another term's, or an accepted unit might be lost.
+fn Records.keep_catalog(self, units: Catalog) {
+  file: Path = "{@folder}/catalog.txt"
+  listing = units.format()
+  if not io.exists(file) {
+    io.save(file, listing)
+  } else if io.read(file) != listing.bytes {
+    fail Refusal {
+      message: "this import began with another catalog: see {file.display()}, or name a new folder",
+    }
+  }
+}
+
+fn Records.copy_of(self, department: Str) -> Path {
+  "{@folder}/received/{catalog.file_name(department)}"
+}
+
+pub fn Records.save_outline(self, department: Str, described: Outline) {
+  io.save(@copy_of(department), described.format())
+}
+
+// Returns the outline that an earlier run received from this department, if there's one.
+pub fn Records.load_outline(self, department: Str) -> Outline? {
+  file = @copy_of(department)
+  contents = io.read(file) catch io.Error { reason: :missing, .. } { return none }
+  outline.parse(contents) catch _ {
+    fail Refusal { message: "{file.display()} is damaged: remove it, or name a new folder" }
+  }
 }
 
 fn Records.report_file(self) -> Path { "{@folder}/report.txt" }

@@ -4,35 +4,42 @@ import backoff
 const first_pause = 100ms
 const longest_pause = 5s
 
-// The times of an attempt that failed.
-pub data Attempt { began: MonotonicTime, ended: MonotonicTime }
+// A system error may say nothing about the file, so one at the deadline isn't the last word.
+const max_late_errors = 3
 
-// Returns how long to wait before the next attempt, or none to give up. `failures` counts this one.
-pub fn pause_after(attempt: Attempt, failures: Int, deadline: MonotonicTime) -> Duration? {
-  // Only an attempt that began once the deadline had come is the last. An earlier one may have
-  // looked just before the file arrived, however late it ended.
-  claim (result is none) == (attempt.began >= deadline)
+// An attempt that failed.
+pub data Attempt { began: MonotonicTime, ended: MonotonicTime, is_system_error: Bool }
 
-  // A pause lasts at most 5 s, and doesn't go on past the deadline.
-  claim if result is some(pause) {
-    pause <= 5s and (pause == 0s or attempt.ended + pause <= deadline)
-  }
-
-  if attempt.began >= deadline { return none }
-  if attempt.ended >= deadline { return 0s }
-  min(backoff.delay_after(failures, first_pause, longest_pause), deadline - attempt.ended)
+// The attempts at one file.
+pub type Retries {
+  pub readonly deadline: MonotonicTime,
+  failures: Int = 0,
+  // How many of the failed attempts began once the deadline had come.
+  pub readonly late_failures: Int = 0,
 }
 
-test "pauses double up to 5 s, and the last one ends at the deadline" {
-  (failures, began, ended, pause) = each<(Int, Duration, Duration, Duration?)>(
-    (1, 0s, 0s, 100ms),
-    (3, 1s, 1s, 400ms),
-    (1_000_000, 9s, 9s, 5s),
-    (20, 57s, 58s, 2s),
-    (20, 59s, 61s, 0s),
-    (21, 60s, 60s, none),
-  )
-  start = Clock.monotonic()
-  attempt = Attempt { began: start + began, ended: start + ended }
-  expect pause_after(attempt, failures, start + 1m) == pause
+pub fn Retries.new(deadline: MonotonicTime) -> Retries { Retries { deadline } }
+
+// Counts a failure. Returns how long to wait before the next attempt, or none to give up.
+pub fn Retries.pause_after(edit self, attempt: Attempt) -> Duration? {
+  // An attempt that began before the deadline is never the last, however late it ended, since it
+  // may have looked just before the file arrived.
+  claim if attempt.began < @deadline { result is not none }
+
+  // At most three attempts begin after that.
+  claim @late_failures == old @late_failures + if attempt.began >= @deadline { 1 } else { 0 }
+  claim if attempt.began >= @deadline and @late_failures >= 3 { result is none }
+
+  claim if result is some(pause) { pause <= 5s }
+  claim @deadline == old @deadline
+
+  @failures += 1
+  if attempt.began >= @deadline {
+    @late_failures += 1
+    may_retry = attempt.is_system_error and @late_failures < max_late_errors
+    return if may_retry { first_pause } else { none }
+  }
+
+  if attempt.ended >= @deadline { return 0s }
+  min(backoff.delay_after(@failures, first_pause, longest_pause), @deadline - attempt.ended)
 }

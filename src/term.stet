@@ -4,7 +4,7 @@ import ./catalog { Catalog }
 import ./outline { Flaw, Outline, Unit }
 
 // Why a department's file couldn't be used.
-pub type Problem = missing | unreadable(reason: Text) | flawed(Flaw)
+pub type Problem = missing | unreadable(reason: Text) | hung(Duration) | flawed(Flaw)
 
 // The last word on a department's file.
 pub type Delivery = received(Outline) | failed(Problem)
@@ -14,6 +14,7 @@ pub fn Problem.describe(self, department: Str) -> Text {
   match self {
     :missing => "{file} is missing"
     :unreadable(reason) => "{file} is unreadable ({reason})"
+    :hung(timeout) => "{file} is unreadable (no answer in {timeout})"
     :flawed(:half_written) => "{file} is half written (it has no 'end' line)"
     :flawed(:invalid(mistake)) => "{file} is invalid ({mistake.describe()})"
   }

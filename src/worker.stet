@@ -7,17 +7,25 @@ import system
 import tasks
 import ./catalog { Catalog }
 import ./inbox { Inbox, Stopped }
+import ./records { Records }
 import ./retry
 import ./term { Delivery, Problem, Term }
 
-pub data Job { catalog: Catalog, inbox: Inbox, max_reads: Int, deadline: MonotonicTime }
+pub data Job {
+  catalog: Catalog,
+  inbox: Inbox,
+  records: Records,
+  max_reads: Int,
+  deadline: MonotonicTime,
+}
 
 shared port ReadSlots = semaphore.Semaphore
 
 // Returns the term once every file has been received or given up on.
 pub fn run(job: Job) -> Term {
-  departments = job.catalog.departments()
   var state = Term.new(job.catalog)
+  resume(edit state, job.records)
+  departments = job.catalog.departments().filter(department => not state.deliveries.has(department))
   with ReadSlots = semaphore.Semaphore.new(min(job.max_reads, departments.size)) {
     queue.Queue<(Text, Delivery)>.new(departments.size).with_handle(finished => {
       _ = tasks.all(
@@ -36,17 +44,27 @@ pub fn run(job: Job) -> Term {
   state
 }
 
+// Takes in the outlines that earlier runs received. Their files in the inbox aren't read again, so
+// no change to one can take back a unit that was accepted.
+fn resume(edit state: Term, saved: Records) {
+  for department in state.catalog.departments() {
+    if saved.load_outline(department) is some(described) {
+      announce(state.record(department, :received(described)))
+    }
+  }
+}
+
 // Tries a department's file until it's whole, or until the deadline has passed. Even an invalid
 // file is tried again, since its department may mend it.
 fn fetch(job: Job, department: Str) -> Delivery {
-  var failures = 0, last_problem: Problem? = none
+  var retries = retry.Retries.new(job.deadline), last_problem: Problem? = none
   loop {
     began = Clock.monotonic()
     delivery = attempt(job, department)
     :failed(problem) = delivery else return delivery
-    failures += 1
-    times = retry.Attempt { began, ended: Clock.monotonic() }
-    pause = retry.pause_after(times, failures, job.deadline) else return delivery
+    is_system_error = problem is :unreadable(_)
+    failure = retry.Attempt { began, ended: Clock.monotonic(), is_system_error }
+    pause = retries.pause_after(failure) else return delivery
     if last_problem != problem {
       Log.line("waiting: {system.unquoted_line(problem.describe(department))}")
       last_problem = problem
@@ -56,8 +74,14 @@ fn fetch(job: Job, department: Str) -> Delivery {
   }
 }
 
+// An outline is saved before it's used, so that a unit that's announced stays accepted after a
+// crash.
 fn attempt(job: Job, department: Str) -> Delivery {
-  semaphore.with_permit(ReadSlots, () => job.inbox.read(department)) catch tasks.CancelReason(_) {
+  semaphore.with_permit(ReadSlots, () => {
+    delivery = job.inbox.read(department)
+    if delivery is :received(described) { job.records.save_outline(department, described) }
+    delivery
+  }) catch tasks.CancelReason(_) {
     fail Stopped {}
   }
 }
