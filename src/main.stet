@@ -4,7 +4,9 @@
 // rejection report to OUT.
 import cli
 import io
+import sockets
 import system
+import tasks
 import ./catalog { Catalog }
 import ./inbox { Inbox, Stopped }
 import ./records { Records, Refusal }
@@ -84,13 +86,27 @@ fn complain(exit_code: u8, message: Str) -> u8 {
   io.report(exit_code, "outline-import: {system.unquoted_line(message)}")
 }
 
-fn main() -> u8 {
-  options = cli.read<Options>("outline-import") catch e { return cli.report(e) }
+fn run_to_exit_code(options: Options) -> u8 {
   run(options) catch e {
     match e {
-      Refusal(refusal) => complain(2, refusal.message)
-      io.Error(error) => complain(3, error.unquoted())
-      Stopped(_) => complain(3, "stopped")
+      Refusal(refusal) if not tasks.is_canceled() => complain(2, refusal.message)
+      io.Error(error) if not tasks.is_canceled() => complain(3, error.unquoted())
+      // A stop also makes the calls on files fail, which isn't worth reporting.
+      Refusal(_) | io.Error(_) | Stopped(_) =>
+        complain(3, "stopped: run the same command to pick up again")
     }
   }
+}
+
+// How long a save or a print that's under way may take, after a signal.
+const grace = 10s
+
+fn main() -> u8 {
+  options = cli.read<Options>("outline-import") catch e { return cli.report(e) }
+  (exit_code, received) =
+    sockets.until_signal([:int, :term, :hup], grace, () => run_to_exit_code(options))
+
+  // Shells expect a program to end by the signal that it received.
+  if received is some(signal) { Signals.exit_with_signal(signal) }
+  exit_code
 }

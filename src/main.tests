@@ -1,8 +1,10 @@
 // These tests run the real main on a simulated machine, and play the departments.
+import sim
 import tasks
+import unix
 import server/scenarios {
   CommandResult, HostProcess, main_host, power_loss, read_file, remove_file, run_command,
-  set_disk_fault, start_command, wait, write_file,
+  send_sigterm, set_disk_fault, start_command, wait, write_file,
 }
 
 with scenarios
@@ -444,5 +446,62 @@ test "whatever crashes or fails, a unit that was announced stays accepted" {
     finish_import()
     accepted = read_file("out/accepted.outline") else panic("the import has finished")
     for code in announced(first.stdout) { expect accepted.contains("unit {code} ") }
+  })
+}
+
+const stopped = "outline-import: stopped: run the same command to pick up again\n"
+
+test "a signal stops the worker at once and rejects nothing, even while a read hangs" {
+  (signal, exit_code) = each<(unix.SignalKind, Int)>((:hup, 129), (:int, 130), (:term, 143))
+  with_college(() => {
+    deliver([:art, :chemistry, :physics])
+    set_disk_fault(:stalled(Department.physics.path()))
+    process = start_import()
+    wait(10s)
+    process.signal(signal)
+    expect process.wait_for_exit(100ms) == exit_code
+    expect process.stdout() == "accepted ART1\n"
+    expect process.stderr() == "waiting: math.outline is missing\n{stopped}"
+    expect read_file("out/report.txt") is none and read_file("out/accepted.outline") is none
+
+    set_disk_fault(:ok)
+    deliver([:math])
+    expect run_import().exit_code == 0
+  })
+}
+
+// With no time to retry, a read that the stop cut short would be its file's last.
+test "a stop at any file operation isn't taken for a failed file" {
+  with_college(() => {
+    deliver([:art, :math, :chemistry])
+    operation = each(1..=max_operations)
+    process = start_command("catalog inbox out --deadline 0s")
+    (exit_code, signaled) = sim.pause_at_file_operation(
+      operation,
+      1m,
+      () => process.wait_for_exit(1m),
+      _ => process.signal(:term),
+    )
+
+    expect exit_code == if signaled is none { 1 } else { 143 }
+    if read_file("out/report.txt") is none { expect process.stderr() == stopped }
+    if operation == 1 { expect signaled is not none }
+    if operation == max_operations { expect signaled is none }  // So no operation was left out.
+    finish_import()
+    expect read_file("out/accepted.outline") == accepted_without_physics
+    expect read_file("out/report.txt") == report_without_physics
+  })
+}
+
+const max_operations = 120
+
+test "if nobody is reading its output, the worker stops and keeps its progress" {
+  with_college(() => {
+    process = start_import()
+    process.close_output()
+    deliver(Department.all)
+    expect process.wait_for_exit(6s) == 3
+    expect read_file("out/report.txt") is none
+    expect run_import().exit_code == 0
   })
 }
