@@ -1,0 +1,39 @@
+#!/bin/sh
+# Gives the built program, $PROGRAM, far more than a college has, in the shapes that would show a
+# slow search or a deep recursion. It runs in an empty folder.
+set -e
+
+n=50000
+mkdir inbox
+awk -v n=$n '
+  function describe(code, department, prerequisite,    file) {
+    print code, department > "catalog"
+    file = "inbox/" department ".outline"
+    if (file != open_file) { end_file(); open_file = file }
+    print "unit", code, "Title" > file
+    if (prerequisite != "") print "  requires", prerequisite > file
+  }
+  function end_file() { if (open_file != "") { print "end" > open_file; close(open_file) } }
+  BEGIN {
+    # One unit needs every unit of a chain, which crosses 200 files and is listed from its far end.
+    describe("TOP", "top", "")
+    for (i = 0; i < n; i++) print "  requires C" i > open_file
+    for (i = n - 1; i >= 0; i--) describe("C" i, "chain" int(i * 200 / n), i ? "C" (i - 1) : "")
+    for (i = 0; i < n; i++) describe("R" i, "ring", "R" (i + 1) % n)
+    for (i = 0; i < n; i++) describe("W" i, "withdrawn", i ? "W" (i - 1) : "L0")
+    end_file()
+    for (i = 0; i < 2000; i++) print "L" i, "lost" i > "catalog"
+  }'
+
+# There are more departments than the worker may have files open.
+code=0
+(ulimit -n 256; exec "$PROGRAM" catalog inbox out --deadline 1s > printed 2> log) || code=$?
+test $code = 1
+
+test "$(grep -c '^accepted ' printed)" = $((n + 1))
+test "$(grep '^accepted ' printed | tail -n 1)" = 'accepted TOP'
+test "$(grep -c '^rejected R.* in a circle$' out/report.txt)" = $n
+test "$(grep -c '^withdrawn W.* because lost0.outline failed$' out/report.txt)" = $n
+test "$(grep -c '^withdrawn L.* is missing$' out/report.txt)" = 2000
+grep '^[RWL]' catalog | cut -d ' ' -f 1 > expected
+cut -d ' ' -f 2 out/report.txt | tr -d : | cmp - expected
