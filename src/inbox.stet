@@ -1,10 +1,12 @@
 // Reads the folder that the departments drop their files in.
 import cores
 import io
+import runtime
+import system
 import tasks
 import ./catalog
 import ./outline
-import ./term { Delivery }
+import ./term { Delivery, Problem }
 
 // The worker was asked to stop. That says nothing about any department's file.
 pub data Stopped {}
@@ -18,8 +20,7 @@ pub fn Inbox.read(self, department: Str) -> Delivery {
   contents = tasks.limit_waits(@read_timeout, () => @read_file(department)) catch e {
     if tasks.is_canceled() { fail Stopped {} }
     return :failed(match e {
-      io.Error { reason: :missing, .. } => :missing
-      io.Error(error) => :unreadable("{error.reason}")
+      Problem(problem) => problem
       cores.Interrupted(_) => :hung(@read_timeout)
     })
   }
@@ -31,5 +32,20 @@ pub fn Inbox.read(self, department: Str) -> Delivery {
 // Another thread does the reading, so a file on a mount that has hung holds up only this task. A
 // Folder follows no links, so a department can't have the worker read a file outside the inbox.
 fn Inbox.read_file(self, department: Str) -> List<u8> {
-  cores.without_blocking(() => io.Folder.open_to_read(@folder).read(catalog.file_name(department)))
+  max_bytes = largest_file()
+  cores.without_blocking(() => {
+    folder = io.Folder.open_to_read(@folder) catch e {
+      fail Problem.unreadable("the inbox can't be opened: {e.reason}")
+    }
+
+    folder.read(catalog.file_name(department), max_bytes) catch e {
+      fail if e.reason is :missing { Problem.missing } else { Problem.unreadable("{e.reason}") }
+    }
+  })
+}
+
+// An outline takes many times its size in memory. A file that couldn't fit is left unread, since it
+// would end the whole import and not just its own part.
+fn largest_file() -> Int {
+  if runtime.read(:memory_limit) is some(memory) { memory / 4 } else { system.no_limit }
 }

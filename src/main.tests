@@ -264,6 +264,18 @@ test "departments deliver late, broken or never, all at the same time" (
   })
 }
 
+test "an inbox that goes away isn't reported as a file that was never sent" {
+  with_college(() => {
+    deliver([:art, :chemistry, :physics])
+    process = start_import()
+    wait(1s)
+    main_host().edit_disk(disk => disk.denied = ["inbox"])
+    expect process.wait_for_exit(2m) == 1
+    expect printed_report(process.stdout())
+      == report_without_math("is unreadable (the inbox can't be opened: access is denied)")
+  })
+}
+
 test "a file that hangs holds up no other" {
   with_college(() => {
     deliver(Department.all)

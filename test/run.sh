@@ -37,6 +37,7 @@ LINK1 link
 ART1 art
 MATH1 math
 DIR1 folder
+HUGE1 huge
 GONE1 gone
 END
 printf 'unit ART1 Drawing\nend\n' > inbox/art.outline
@@ -45,6 +46,10 @@ printf 'unit LINK1 Outside the inbox\nend\n' > outside
 ln -s ../outside inbox/link.outline
 mkfifo inbox/pipe.outline
 mkdir inbox/folder.outline
+
+# This file is sparse, and larger than the memory that the worker is given.
+truncate -s 2G inbox/huge.outline
+export STET_MEMORY=1G
 
 # The first run is stopped while math is still writing its file.
 printf 'unit MATH1 Calc' > inbox/math.outline
@@ -81,5 +86,6 @@ diff - out/report.txt <<'END'
 withdrawn PIPE1: pipe.outline is unreadable (it's a pipe, a socket or a device that can't be used here)
 withdrawn LINK1: link.outline is unreadable (it's a symbolic link, which isn't followed)
 withdrawn DIR1: folder.outline is unreadable (it's a folder)
+withdrawn HUGE1: huge.outline is unreadable (it's too large)
 withdrawn GONE1: gone.outline is missing
 END
