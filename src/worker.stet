@@ -57,6 +57,18 @@ fn resume(edit state: Term, saved: Records) {
 // Tries a department's file until it's whole, or until the deadline has passed. Even an invalid
 // file is tried again, since its department may mend it.
 fn fetch(job: Job, department: Str) -> Delivery {
+  // An outline is saved before it's used, so that a crash can't take back an announced unit.
+  claim if succeeds and result is :received(described) {
+    any Records.save_outline(_, name, saved) returned _ {
+      name == department and identical(saved, described)
+    }
+  }
+
+  // A file is only given up on after an attempt that began once the deadline had come.
+  claim if succeeds and result is :failed(_) {
+    any retry.Retries.pause_after(_, failure) returned _ { failure.began >= job.deadline }
+  }
+
   var retries = retry.Retries.new(job.deadline), last_problem: Problem? = none
   loop {
     began = Clock.monotonic()
@@ -74,8 +86,7 @@ fn fetch(job: Job, department: Str) -> Delivery {
   }
 }
 
-// An outline is saved before it's used, so that a unit that's announced stays accepted after a
-// crash.
+// The save is made under the read's permit too, which limits how many files are open.
 fn attempt(job: Job, department: Str) -> Delivery {
   semaphore.with_permit(ReadSlots, () => {
     delivery = job.inbox.read(department)
