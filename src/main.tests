@@ -409,6 +409,7 @@ test "a full disk stops the worker, and isn't blamed on a department" {
     set_disk_fault(:full)
     expect process.wait_for_exit(6s) == 3
     expect process.stdout() == "" and read_file("out/report.txt") is none
+    expect process.stderr().ends_with(".outline: the disk is full\n")
     set_disk_fault(:ok)
     expect run_import().exit_code == 0
   })
@@ -513,6 +514,7 @@ test "if nobody is reading its output, the worker stops and keeps its progress" 
     process.close_output()
     deliver(Department.all)
     expect process.wait_for_exit(6s) == 3
+    expect process.stderr() == "outline-import: standard output: it's closed\n"
     expect read_file("out/report.txt") is none
     expect run_import().exit_code == 0
   })
