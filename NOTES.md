@@ -18,3 +18,31 @@
    waiting forever.
 6. Stopping the worker, or a crash, never rejects a unit and never takes back an accepted one.
 7. The departments' files are never changed.
+
+## Other rules
+- The first whole, valid version of a file is the one that's imported. Later changes to it are
+  ignored, even after an interruption.
+- One mistake in a file, such as a line that can't be parsed or a unit that's described twice, makes
+  the whole file invalid. Only the first mistake is reported.
+- A failed file's cause is the one that its last attempt met.
+- A file has to be emptied before it's rewritten, or be renamed into place, as editors and `cp` do.
+  If it's overwritten in place, its old `end` line can make it look whole.
+- Files are UTF-8, with no control characters but tabs. CR LF and a byte-order mark are allowed.
+- A unit's code has ASCII letters, digits, `-`, `_` and `.`, and its case matters. A department's
+  name has a to z, digits, `-` and `_`. The catalog can't list a unit twice.
+- A unit needs a title, in which runs of spaces become one. It may have several `requires` lines,
+  and a prerequisite that's named twice counts once.
+- A description of a unit that isn't the department's own is reported as `ignored`, after the
+  catalog's units, in the departments' order. It can't meet a prerequisite.
+- A unit's causes are in the order of its prerequisites. One that depends on a failed file is called
+  withdrawn even if it has other causes. Where a prerequisite has several faults behind it, the line
+  names the first in catalog order, and failed files come before the rest.
+- Each run prints every accepted unit after its prerequisites, including those of earlier runs. The
+  order is otherwise that in which the files finished.
+- A link, a pipe, a folder, or a file over a quarter of the worker's memory is unreadable.
+- After the deadline, a system error is tried twice more, 0.1 s apart, in case it passes.
+- A read that hangs takes up one of `--jobs` until `--read-timeout`, so a run can outlast its
+  deadline.
+- It refuses to start if INBOX can't be opened, if INBOX or OUT is inside the other, if CATALOG is
+  in OUT, if another worker is using OUT, if the import there began with another catalog, or if a
+  copy there is damaged.
