@@ -58,7 +58,9 @@ fn check_apart(options: Options) {
     fail Refusal { message: "INBOX and OUT have to be separate folders" }
   }
 
-  if io.is_within(options.catalog.path(), out_path) {
+  // The catalog may come through a pipe, which isn't in any folder.
+  catalog_path = options.catalog.path()
+  if io.stat(catalog_path)?.kind == :file and io.is_within(catalog_path, out_path) {
     fail Refusal { message: "CATALOG can't be in OUT" }
   }
 }

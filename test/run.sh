@@ -89,3 +89,6 @@ withdrawn DIR1: folder.outline is unreadable (it's a folder)
 withdrawn HUGE1: huge.outline is unreadable (it's too large)
 withdrawn GONE1: gone.outline is missing
 END
+
+# A catalog can come through a pipe.
+test "$(echo 'MATH1 math' | "$PROGRAM" /dev/stdin inbox piped)" = 'accepted MATH1'
