@@ -54,3 +54,15 @@ test "a unit with several causes gets them all" {
   ]
   expect is_withdrawn(settled, "A")
 }
+
+// ZOO1 is the first lost unit in the catalog, though it's further along the chain than ART1, and
+// its department comes later, fails later and sorts later. BAD is before both, but isn't lost.
+test "of several faults behind a prerequisite, the catalog's first lost unit is blamed" {
+  var settled =
+    Term.new(catalog.parse("ART0 art\nBAD kept\nZOO1 zoology\nART1 art\nA kept\nB kept\nC kept"))
+  kept = "unit A a\nrequires B\nunit B b\nrequires BAD ART1 C\nunit C c\nrequires ZOO1\nend"
+  _ = settled.record("art", :failed(:missing))
+  _ = settled.record("zoology", :failed(:missing))
+  _ = settled.record("kept", :received(outline.parse(kept)))
+  expect causes_of(settled, "A") == [:withdrawn_prerequisite("B", "zoology")]
+}

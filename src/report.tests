@@ -1,5 +1,6 @@
 import random
 import ./outline
+import ./term { Problem }
 
 test "the report follows the catalog, and has a line for each cause" {
   var settled = Term.new(catalog.parse("Z1 z\nA1 a\nM1 m\nZ2 z\nA2 a\nZ3 z\nA3 a\nA4 a\nZ4 z"))
@@ -26,10 +27,23 @@ test "the report follows the catalog, and has a line for each cause" {
 }
 
 // The model's college. Unit n is "Un", and one past the last unit isn't in the catalog.
-data College { units: List<ModelUnit>, failed_department: Int }
+data College {
+  units: List<ModelUnit>,
+  // Why each department's file failed, if it did.
+  problems: List<Problem?>,
+}
+
 data ModelUnit { department: Int, is_described: Bool, needs: List<Int> }
 
 const department_count = 4
+
+// Each department fails in its own way, so that one's problem can't pass for another's.
+const possible_problems: List<Problem> = [
+  :missing,
+  :unreadable("access is denied"),
+  :hung(30s),
+  :flawed(:half_written),
+]
 
 fn random_college(edit rng: random.Rng) -> College {
   size = 1 + rng.below(9)
@@ -44,10 +58,16 @@ fn random_college(edit rng: random.Rng) -> College {
     })
   }
 
-  College { units, failed_department: rng.below(department_count * 2) }
+  var problems = List<Problem?>()
+  for problem in possible_problems {
+    problems.push(if rng.below(4) == 0 { problem } else { none })
+  }
+
+  College { units, problems }
 }
 
-fn College.is_lost(self, unit: Int) -> Bool { @units.get(unit)?.department == @failed_department }
+fn College.problem(self, unit: Int) -> Problem? { @problems[try @units.get(unit)?.department] }
+fn College.is_lost(self, unit: Int) -> Bool { @problem(unit) is not none }
 
 // The prerequisites that the importer gets to hear of.
 fn College.needs(self, unit: Int) -> List<Int> {
@@ -83,7 +103,7 @@ fn College.is_withdrawn(self, unit: Int) -> Bool { @chain(unit).any(other => @is
 
 fn College.causes(self, unit: Int) -> List<Cause> {
   department = "d{@units[unit].department}"
-  if @is_lost(unit) { return [:file_failed(department, :missing)] }
+  if @problem(unit) is some(problem) { return [:file_failed(department, problem)] }
   if not @is_heard_of(unit) { return [:not_described(department)] }
   @needs(unit).filter(other => not @goes_through(other)).map(other => @cause_from(unit, other))
 }
@@ -91,8 +111,8 @@ fn College.causes(self, unit: Int) -> List<Cause> {
 fn College.cause_from(self, unit: Int, needed: Int) -> Cause {
   if needed == @units.size { return :unknown_prerequisite("U{needed}") }
   if @chain(needed).has(unit) { return :circle("U{needed}") }
-  if @is_withdrawn(needed) {
-    return :withdrawn_prerequisite("U{needed}", "d{@failed_department}")
+  if @chain(needed).filter(other => @is_lost(other)).min() is some(first_lost) {
+    return :withdrawn_prerequisite("U{needed}", "d{@units[first_lost].department}")
   }
 
   origin = @chain(needed).filter(other => @is_at_fault(other)).min() else panic("it was rejected")
@@ -128,7 +148,7 @@ fn College.import_in_random_order(self, edit rng: random.Rng) -> Term {
     described = outline.parse("{files[d]}end")
     _ = settled.record(
       "d{d}",
-      if d == @failed_department { :failed(:missing) } else { :received(described) },
+      if @problems[d] is some(problem) { :failed(problem) } else { :received(described) },
     )
   }
 
