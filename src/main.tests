@@ -508,6 +508,37 @@ test "a stop at any file operation isn't taken for a failed file" {
 
 const max_operations = 120
 
+// A kill can leave a copy that's in place but not yet on the disk for good. The second run finds an
+// empty inbox, since a save of its own would make the copies beside it durable too.
+test "what's announced from a killed run's copies survives a power failure" {
+  with_college(() => {
+    deliver([:art, :math])
+    operation = each(1..=max_operations)
+    first = start_import()
+    (_, killed) = sim.pause_at_file_operation(
+      operation,
+      1m,
+      () => first.wait_for_exit(30s),
+      _ => first.signal(:kill),
+    )
+
+    expect killed is not none
+    for department in Department.all { remove_file(department.path()) }
+    second = start_import()
+    expect second.wait_for_exit(1s) is none
+    promised = announced(second.stdout())
+    expect announced(first.stdout()).all(code => promised.has(code))
+
+    // So the kills range from before the first save to after the last.
+    if operation == 1 { expect promised.is_empty() }
+    if operation == max_operations { expect announced(first.stdout()).size == 3 }
+
+    power_loss()
+    third = run_command("catalog inbox out --deadline 0s")
+    expect third.exit_code == 1 and announced(third.stdout) == promised
+  })
+}
+
 test "if nobody is reading its output, the worker stops and keeps its progress" {
   with_college(() => {
     process = start_import()
