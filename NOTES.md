@@ -41,8 +41,9 @@
   order is otherwise that in which the files finished.
 - A link, a pipe, a folder, or a file over a quarter of the worker's memory is unreadable.
 - After the deadline, a system error is tried twice more, 0.1 s apart, in case it passes.
-- A read that hangs takes up one of `--jobs` until `--read-timeout`, so a run can outlast its
-  deadline.
+- A read that hangs, or finds its file busy, takes up one of `--jobs` until `--read-timeout`, so a
+  run can outlast its deadline. That isn't a system error. Once the deadline has come, such a file
+  gets the attempt that's under way or in line, and one more.
 - It refuses to start if INBOX can't be opened, if INBOX or OUT is inside the other, if CATALOG is
   in OUT, if another worker is using OUT, if the import there began with another catalog, or if a
   copy there is damaged.

@@ -38,10 +38,23 @@ fn Inbox.read_file(self, department: Str) -> List<u8> {
       fail Problem.unreadable("the inbox can't be opened: {e.reason}")
     }
 
-    folder.read(catalog.file_name(department), max_bytes) catch e {
+    read_patiently(folder, catalog.file_name(department), max_bytes) catch e {
       fail if e.reason is :missing { Problem.missing } else { Problem.unreadable("{e.reason}") }
     }
   })
+}
+
+const pause_when_busy = 100ms
+
+// A read that gets no answer for 30 s fails as busy, even if its task's time limit is longer. It's
+// still a hang and not a system error, so this asks again until the task's own limit.
+fn read_patiently(folder: io.Folder, name: Str, max_bytes: Int) -> List<u8> {
+  loop {
+    return folder.read(name, max_bytes) catch e {
+      if e.reason is :busy and tasks.sleep(pause_when_busy) is :woke { continue }
+      fail e
+    }
+  }
 }
 
 // An outline takes many times its size in memory. A file that couldn't fit is left unread, since it

@@ -289,6 +289,65 @@ test "a file that hangs holds up no other" {
   })
 }
 
+// The reads begin at about 0 s, 25 s, 50 s and 75 s, and the one at 75 s has to be the last.
+test "a file that hangs gets only one more read after the deadline" {
+  with_college(() => {
+    deliver(Department.all)
+    set_disk_fault(:stalled(Department.math.path()))
+    process = start_import("--read-timeout 25s")
+    expect process.wait_for_exit(100s) is none
+    expect process.wait_for_exit(1s) == 1
+    expect printed_report(process.stdout())
+      == report_without_math("is unreadable (no answer in 25s)")
+  })
+}
+
+test "if every file hangs, each is read at most twice more once the deadline has come" {
+  jobs = each(1, 2, 4)
+  timeout = each(7s, 25s, 30s, 90s)
+  with_college(() => {
+    process = start_import("--jobs {jobs} --read-timeout {timeout.seconds()}s")
+    wait(1s)
+    set_disk_fault(:stalled("inbox"))
+    expect process.wait_for_exit(59s) is none
+    round_of_reads = timeout * Department.all.size.ceil_div(jobs)
+    expect process.wait_for_exit(round_of_reads * 2 + 100ms) == 1
+    report = printed_report(process.stdout()).lines()
+    expect report.size == 5 and report.all(line => line.ends_with("(no answer in {timeout})"))
+  })
+}
+
+// With the longest timeout, the hung read has the only job from the start until after the deadline.
+test "a whole file is imported though hung reads take up all of --jobs through the deadline" {
+  timeout = each(7s, 25s, 30s, 90s)
+  arrival = each(0s, 30s, 59990ms)
+  with_college(() => {
+    deliver([:art, :chemistry, :physics])
+    set_disk_fault(:stalled(Department.chemistry.path()))
+    process = start_import("--jobs 1 --read-timeout {timeout.seconds()}s")
+    wait(arrival)
+    deliver([:math])
+    expect process.wait_for_exit(1m - arrival + timeout * 2 + 100ms) == 1
+    expect announced(process.stdout()).sorted() == ["ART1", "MATH1", "MATH2", "PHYS1"]
+    expect printed_report(process.stdout())
+      == "withdrawn CHEM1: chemistry.outline is unreadable (no answer in {timeout})\n"
+  })
+}
+
+test "a read is given all of a long --read-timeout, and no more" {
+  answers = each(true, false)
+  with_college(() => {
+    deliver(Department.all)
+    set_disk_fault(:stalled(Department.math.path()))
+    process = start_command("catalog inbox out --deadline 0s --read-timeout 300s")
+    expect process.wait_for_exit(299s) is none
+    if answers { set_disk_fault(:ok) }
+    expect process.wait_for_exit(2s) == if answers { 0 } else { 1 }
+    expect printed_report(process.stdout())
+      == if answers { "" } else { report_without_math("is unreadable (no answer in 300s)") }
+  })
+}
+
 test "no more files are read at once than --jobs allows" {
   with_college(() => {
     write_file("catalog", "ART1 art\nMATH1 math\nPHYS1 physics\n")
