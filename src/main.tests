@@ -1,4 +1,5 @@
 // These tests run the real main on a simulated machine, and play the departments.
+import file_details
 import sim
 import tasks
 import unix
@@ -331,6 +332,33 @@ test "a whole file is imported though hung reads take up all of --jobs through t
     expect announced(process.stdout()).sorted() == ["ART1", "MATH1", "MATH2", "PHYS1"]
     expect printed_report(process.stdout())
       == "withdrawn CHEM1: chemistry.outline is unreadable (no answer in {timeout})\n"
+  })
+}
+
+// A scene can only stall one file, so the second hung file is another name for the first.
+test "a whole file is imported though two hung files take up both of two jobs" {
+  timeout = each(7s, 90s)
+  with_college(() => {
+    deliver([:chemistry, :physics])
+    main_host().run_function(() => {
+      file_details.make_hard_link("inbox/chemistry.outline", "inbox/art.outline") catch e {
+        panic("{e}")
+      }
+    })
+
+    set_disk_fault(:stalled(Department.chemistry.path()))
+    process = start_import("--jobs 2 --read-timeout {timeout.seconds()}s")
+    wait(59990ms)
+    deliver([:math])
+    expect process.wait_for_exit(timeout * 2 + 100ms) == 1
+    expect process.stdout() == """
+      accepted MATH1
+      accepted MATH2
+      accepted PHYS1
+      withdrawn CHEM1: chemistry.outline is unreadable (no answer in {timeout})
+      withdrawn ART1: art.outline is unreadable (no answer in {timeout})
+
+      """
   })
 }
 
