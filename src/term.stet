@@ -29,17 +29,14 @@ pub type Term {
   // the prerequisites that it gives them.
   claim every code: Text {
     @admissions.offers.get(code)?.prerequisites
-      == described_prerequisites(@catalog, @deliveries, code)
+      == own_description(@catalog, @deliveries, code)?.prerequisites
   }
 
-spec fn described_prerequisites(
-  units: Catalog,
-  deliveries: Map<Text, Delivery>,
-  code: Str,
-) -> List<Text>? {
+// What the unit's own department has said of it, if anything.
+spec fn own_description(units: Catalog, deliveries: Map<Text, Delivery>, code: Str) -> Unit? {
   department = try units.owners.get(code)
   :received(described) = try deliveries.get(department) else return none
-  described.units.get(code)?.prerequisites
+  described.units.get(code)
 }
 
 pub fn Term.new(units: Catalog) -> Term { Term { catalog: units } }
@@ -115,12 +112,25 @@ pub fn Term.is_settled(self) -> Bool {
 
 // The accepted units, in catalog order.
 pub fn Term.accepted(self) -> Outline {
+  claim result.units.keys() == @catalog.owners.keys().filter(code => @admissions.turns.has(code))
+
+  // Each has the title and the prerequisites that its own department gave it.
+  claim every code, unit in result.units { own_description(@catalog, @deliveries, code) == unit }
+
+  // No student is sent to a prerequisite that isn't there.
+  claim every _, unit in result.units {
+    every other in unit.prerequisites { result.units.has(other) }
+  }
+
   var units = Map<Text, Unit>()
   for code, department in @catalog.owners {
+    invariant every other, _ in @admissions.turns { _rest.has(other) or units.has(other) }
+
     if not @admissions.is_accepted(code) { continue }
     :received(described) = @deliveries[department] else panic("an accepted unit was received")
     units[code] = described.units[code]
   }
 
+  prove every code, _ in @admissions.turns { @catalog.owners.has(code) and units.has(code) }
   Outline { units }
 }
