@@ -64,6 +64,14 @@ spec fn waits_are_needed(
   }
 }
 
+// Whether the later turns are the earlier ones, followed by just these units in this order.
+pub spec fn adds_turns(earlier: Map<Text, Int>, added: [Text], later: Map<Text, Int>) -> Bool {
+  later.size == earlier.size + added.size
+    and (every code, turn in earlier { later.get(code) == turn })
+    and (every i, code in added { later.get(code) == earlier.size + i })
+    and every code, turn in later { earlier.has(code) or added.get(turn - earlier.size) == code }
+}
+
 pub fn Admissions.new() -> Admissions { Admissions {} }
 
 pub fn Admissions.is_accepted(self, code: Str) -> Bool { @turns.has(code) }
@@ -79,9 +87,7 @@ pub fn Admissions.offer(edit self, code: Str, prerequisites: [Text]) -> List<Tex
   }
 
   // No accepted unit is taken back, and the result is the new ones in their order.
-  claim every other, turn in old @turns { @turns.get(other) == turn }
-  claim @turns.size == (old @turns).size + result.size
-  claim every i, other in result { @turns.get(other) == (old @turns).size + i }
+  claim adds_turns(old @turns, result, @turns)
 
   @offers[code] = Offer { prerequisites }
   var accepted = List<Text>(), to_check = Set<Text>()
@@ -103,9 +109,7 @@ pub fn Admissions.offer(edit self, code: Str, prerequisites: [Text]) -> List<Tex
       other == code or @offers.get(other)?.prerequisites == (old @offers).get(other)?.prerequisites
     }
 
-    invariant every other, turn in old @turns { @turns.get(other) == turn }
-    invariant @turns.size == (old @turns).size + accepted.size
-    invariant every i, other in accepted { @turns.get(other) == (old @turns).size + i }
+    invariant adds_turns(old @turns, accepted, @turns)
 
     next = copy to_check.key_at(to_check.size - 1)
     to_check.swap_remove(next)

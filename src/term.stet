@@ -1,5 +1,5 @@
 // The state of one term's import: what has become of each department's file, and of its units.
-import ./admissions { Admissions }
+import ./admissions { Admissions, adds_turns }
 import ./catalog { Catalog }
 import ./outline { Flaw, Outline, Unit }
 
@@ -46,6 +46,7 @@ pub fn Term.new(units: Catalog) -> Term { Term { catalog: units } }
 pub fn Term.record(edit self, department: Str, take delivery: Delivery) -> List<Text> {
   require not @deliveries.has(department)
 
+  claim identical(@catalog, old @catalog)
   claim @deliveries.get(department) == old delivery
   claim every other: Text {
     other == department or @deliveries.get(other) == (old @deliveries).get(other)
@@ -53,6 +54,21 @@ pub fn Term.record(edit self, department: Str, take delivery: Delivery) -> List<
 
   // No accepted unit is taken back.
   claim every code, _ in old @admissions.turns { @admissions.turns.has(code) }
+
+  // The result has each newly accepted unit once, and no other.
+  claim every code: Text {
+    result.has(code) == (@admissions.turns.has(code) and not (old @admissions.turns).has(code))
+  }
+
+  claim every i, code in result { not result[..i].has(code) }
+
+  // Each of a unit's prerequisites comes before it, here or in an earlier result.
+  claim every i, code in result {
+    own_description(@catalog, @deliveries, code) is some(unit)
+      and every other in unit.prerequisites {
+        (old @admissions.turns).has(other) or result[..i].has(other)
+      }
+  }
 
   accepted = match delivery {
     :received(described) => offer_own_units(edit @admissions, @catalog, department, described)
@@ -81,7 +97,7 @@ fn offer_own_units(
       }
   }
 
-  claim every code, _ in (old pool).turns { pool.turns.has(code) }
+  claim adds_turns((old pool).turns, result, pool.turns)
 
   var accepted = List<Text>()
   for code, unit in described.units {
@@ -95,7 +111,7 @@ fn offer_own_units(
         }
     }
 
-    invariant every other, _ in (old pool).turns { pool.turns.has(other) }
+    invariant adds_turns((old pool).turns, accepted, pool.turns)
 
     if units.owners.get(code) == department {
       accepted.append(pool.offer(code, unit.prerequisites))
