@@ -30,6 +30,9 @@ pub fn Retries.pause_after(edit self, attempt: Attempt) -> Duration? {
   claim @late_failures == old @late_failures + if attempt.began >= @deadline { 1 } else { 0 }
   claim if attempt.began >= @deadline and @late_failures >= 3 { result is none }
 
+  // Only a system error earns more than one of those.
+  claim if attempt.began >= @deadline and not attempt.is_system_error { result is none }
+
   claim if result is some(pause) { pause <= 5s }
   claim @deadline == old @deadline
 

@@ -64,10 +64,13 @@ fn fetch(job: Job, department: Str) -> Delivery {
     }
   }
 
-  // A file is only given up on after an attempt that began once the deadline had come.
-  claim if succeeds and result is :failed(_) {
-    any retry.Retries.pause_after(_, failure) returned _ { failure.began >= job.deadline }
+  // The outline or the problem is the one that the last read of this department's file found.
+  claim if succeeds {
+    last Inbox.read(_, name) returned found and name == department and identical(found, result)
   }
+
+  // A file is only given up on if that last read began once the deadline had come.
+  claim if succeeds and result is :failed(_) { not every_read_began_before(job.deadline) }
 
   var retries = retry.Retries.new(job.deadline), last_problem: Problem? = none
   loop {
@@ -84,6 +87,11 @@ fn fetch(job: Job, department: Str) -> Delivery {
 
     if tasks.sleep(pause) is not :woke { fail Stopped {} }
   }
+}
+
+// Whether no read has begun since the clock was seen to have reached this time.
+spec fn every_read_began_before(time: MonotonicTime) -> Bool {
+  after Clock.monotonic() returned now { now < time or Inbox.read never called }
 }
 
 // The save is made under the read's permit too, which limits how many files are open.
