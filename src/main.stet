@@ -13,6 +13,9 @@ import ./records { Records, Refusal }
 import ./report { Report }
 import ./worker
 
+// Only Records changes files, and the limits in package.stet keep it to OUT.
+claim never uses files except [files.read, Records.open, Records.save_outline, Records.finish]
+
 // Imports the departments' course outlines.
 data Options {
   catalog: cli.File,            // the term's units and their departments, in order
@@ -66,6 +69,16 @@ fn check_apart(options: Options) {
 }
 
 fn run(options: Options) -> u8 {
+  // The results that are saved are those of the term that the worker returned.
+  claim if succeeds { Records.finish returned _ }
+  claim before Records.finish(_, accepted, text) {
+    any worker.run(_) returned term {
+      identical(accepted, term.accepted())
+        and term.is_settled()
+        and text == Report.of(term).format()
+    }
+  }
+
   units = read_catalog(options)
   source = open_inbox(options)
   check_apart(options)

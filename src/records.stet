@@ -18,6 +18,9 @@ pub type Records { folder: Path, _lock: io.Lock }
 
 // Begins an import of this catalog, or picks up the one that was interrupted.
 pub fn Records.open(folder: Path, units: Catalog) -> Records {
+  // What an earlier run left there is on the disk for good before this one can rely on it.
+  claim if succeeds { io.sync_tree(folder) returned _ and result.folder == folder }
+
   io.make_folders(folder)
   lock = io.lock("{folder}/", 0s) catch io.Error { reason: :busy, .. } {
     fail Refusal { message: "another import is running in {folder.display()}" }
@@ -55,7 +58,14 @@ fn Records.copy_of(self, department: Str) -> Path {
   "{@folder}/received/{catalog.file_name(department)}"
 }
 
+// Whether the file has been saved in a way that survives a power failure.
+spec fn is_saved_for_good(file: Path, contents: [u8]) -> Bool {
+  any io.save(path, saved, durable) returned _ { path == file and saved == contents and durable }
+}
+
 pub fn Records.save_outline(self, department: Str, described: Outline) {
+  claim if succeeds { is_saved_for_good(@copy_of(department), described.format()) }
+
   io.save(@copy_of(department), described.format())
 }
 
@@ -68,9 +78,17 @@ pub fn Records.load_outline(self, department: Str) -> Outline? {
   }
 }
 
+fn Records.accepted_file(self) -> Path { "{@folder}/accepted.outline" }
 fn Records.report_file(self) -> Path { "{@folder}/report.txt" }
 
 pub fn Records.finish(self, accepted: Outline, report: Str) {
-  io.save("{@folder}/accepted.outline", accepted.format())
+  claim if succeeds { is_saved_for_good(@report_file(), report) }
+
+  // The report marks the import as finished, so nothing is saved ahead of the accepted units.
+  claim before io.save(file, _, _) {
+    file == @accepted_file() or is_saved_for_good(@accepted_file(), accepted.format())
+  }
+
+  io.save(@accepted_file(), accepted.format())
   io.save(@report_file(), report)
 }
