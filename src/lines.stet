@@ -16,10 +16,38 @@ pub fn without_byte_order_mark(contents: [u8]) -> [u8] {
   contents.strip_prefix(byte_order_mark) else contents
 }
 
+pub spec fn raw_lines(contents: [u8]) -> List<List<u8>> {
+  (contents.strip_prefix([0xef, 0xbb, 0xbf]) else contents).parts('\n')
+}
+
+// A Line, as proofs see it.
+pub spec data Statement { number: Int, text: List<u8> }
+
+// The lines that are neither blank nor comments.
+pub spec fn statements(raw: [List<u8>]) -> List<Statement> {
+  last = raw.last() else return []
+  earlier = statements(raw[..raw.size - 1])
+  text = last.trim()
+  if text.size == 0 or text[0] == '#' { return earlier }
+  earlier + [Statement { number: raw.size, text }]
+}
+
+pub spec fn agree(lines: [Line], said: [Statement]) -> Bool {
+  lines.size == said.size and every i, line in lines {
+    line.number == said[i].number and line.text.bytes == said[i].text
+  }
+}
+
 // Returns the lines that are neither blank nor comments.
 pub fn split(contents: [u8]) -> List<Line> {
+  claim if succeeds { agree(result, statements(raw_lines(contents))) }
+
+  spec raw = raw_lines(contents)
   var lines = List<Line>(), number = 0
   for bytes in without_byte_order_mark(contents).split('\n') {
+    invariant 0 <= number <= raw.size and _rest.remaining() == raw[number..]
+    invariant agree(lines, statements(raw[..number]))
+
     number += 1
     text = bytes.trim().utf8() else fail Mistake { line_number: number, message: "not UTF-8" }
 

@@ -5,7 +5,9 @@
 //     end
 //
 // The last line is how a whole file is told from one that's still being written.
-import ./lines { Line, Mistake }
+part proofs/outline
+
+import ./lines { Line, Mistake, Statement, raw_lines, statements }
 
 pub data Unit { title: Text, prerequisites: List<Text> }
 
@@ -16,22 +18,44 @@ pub data Outline {
 
 pub type Flaw = half_written | invalid(Mistake)
 
+// Whether the last thing said is `end`, and no earlier line could be cut short to say that.
+spec fn is_whole(said: [Statement]) -> Bool {
+  said.size > 0
+    and said[said.size - 1].text == "end".bytes
+    and every i in 0..said.size - 1 { not said[i].text.starts_with("end") }
+}
+
 pub fn parse(contents: [u8]) -> Outline {
+  claim if succeeds { is_whole(statements(raw_lines(contents))) }
+  claim (fails :half_written) == every line in raw_lines(contents) { line.trim() != "end".bytes }
+
   // This comes first, because a file that's cut short may stop inside a word or a character, and
   // that's no mistake of its author's.
   if not has_end_line(contents) { fail Flaw.half_written }
+  proof end_is_said(raw_lines(contents))
   parse_lines(lines.split(contents)) catch mistake { fail Flaw.invalid(mistake) }
 }
 
 fn has_end_line(contents: [u8]) -> Bool {
+  claim result == any line in raw_lines(contents) { line.trim() == "end".bytes }
+
   lines.without_byte_order_mark(contents).split('\n').any(line => line.trim() == "end".bytes)
 }
 
 fn parse_lines(all_lines: [Line]) -> Outline {
+  claim if succeeds {
+    every i in 0..all_lines.size - 1 { not all_lines[i].text.bytes.starts_with("end") }
+  }
+
   var units = Map<Text, Unit>(), has_ended = false
-  for line in all_lines {
+  for at, line in all_lines {
+    invariant every i in 0..at {
+      if all_lines[i].text.bytes.starts_with("end") { has_ended and i == at - 1 }
+    }
+
     if has_ended { fail line.mistake("only comments may follow 'end'") }
     words = line.text.words().list()
+    proof first_word_keeps_end(line.text.bytes)
     match words {
       ["unit", code, _, ..] => {
         line.check_code(code)
