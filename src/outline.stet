@@ -36,6 +36,17 @@ pub fn parse(contents: [u8]) -> Outline {
   parse_lines(lines.split(contents)) catch mistake { fail Flaw.invalid(mistake) }
 }
 
+// Wherever a valid file is cut short, what's left is either refused or the very same outline.
+pub proof fn cut_file_is_never_misread(whole: [u8], written: [u8]) {
+  require written.is_prefix_of(whole)
+  claim if parse(whole) returns meant and parse(written) returns found { identical(found, meant) }
+
+  if parse(whole) returns _ and parse(written) returns _ {
+    whole_prefix_says_the_same(whole, written)
+    prove identical(lines.split(written), lines.split(whole))
+  }
+}
+
 fn has_end_line(contents: [u8]) -> Bool {
   claim result == any line in raw_lines(contents) { line.trim() == "end".bytes }
 
