@@ -41,18 +41,21 @@ pub spec fn agree(lines: [Line], said: [Statement]) -> Bool {
 // Returns the lines that are neither blank nor comments.
 pub fn split(contents: [u8]) -> List<Line> {
   claim if succeeds { agree(result, statements(raw_lines(contents))) }
+  claim if contents.has(0) { fails }
 
   spec raw = raw_lines(contents)
   var lines = List<Line>(), number = 0
   for bytes in without_byte_order_mark(contents).split('\n') {
     invariant 0 <= number <= raw.size and _rest.remaining() == raw[number..]
     invariant agree(lines, statements(raw[..number]))
+    invariant every i in 0..number { not raw[i].has(0) }
 
     number += 1
     text = bytes.trim().utf8() else fail Mistake { line_number: number, message: "not UTF-8" }
 
     // Comments are checked too. A part of a file that hasn't been written yet can read as zeros,
     // and a comment that ran into those would hide the lines that belong there.
+    proof trim_keeps_zero(bytes)
     if text.bytes.any(is_control) {
       fail Mistake { line_number: number, message: "has a control character" }
     }
@@ -60,7 +63,22 @@ pub fn split(contents: [u8]) -> List<Line> {
     if not text.is_empty() and not text.starts_with("#") { lines.push(Line { number, text }) }
   }
 
+  proof zero_is_in_a_line(without_byte_order_mark(contents))
   lines
+}
+
+proof fn trim_keeps_zero(line: [u8]) {
+  claim if line.has(0) { line.trim().has(0) }
+}
+
+proof fn zero_is_in_a_line(text: [u8]) {
+  decreases text.size
+  claim if text.has(0) {
+    any line in text.parts('\n') { line.has(0) }
+  }
+
+  end = text.find_or_end('\n')
+  if end < text.size { zero_is_in_a_line(text[end + 1..]) }
 }
 
 fn is_control(byte: u8) -> Bool { (byte < ' ' and byte != '\t') or byte == 0x7f }

@@ -29,6 +29,9 @@ pub fn parse(contents: [u8]) -> Outline {
   claim if succeeds { is_whole(statements(raw_lines(contents))) }
   claim (fails :half_written) == every line in raw_lines(contents) { line.trim() != "end".bytes }
 
+  // A gap that hasn't been written yet reads as zeros.
+  claim if contents.has(0) { fails }
+
   // This comes first, because a file that's cut short may stop inside a word or a character, and
   // that's no mistake of its author's.
   if not has_end_line(contents) { fail Flaw.half_written }
