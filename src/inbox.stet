@@ -17,6 +17,17 @@ pub fn Inbox.new(folder: Path, read_timeout: Duration) -> Inbox { Inbox { folder
 
 // Makes one attempt to read a department's file.
 pub fn Inbox.read(self, department: Str) -> Delivery {
+  // An outline only comes from parsing all that was read from the department's own file.
+  claim if succeeds and result is :received(described) {
+    any io.Folder.read(_, name, _) returned bytes {
+      name == catalog.file_name(department)
+        and outline.parse(bytes) returns whole
+        and identical(whole, described)
+    }
+  }
+
+  claim before io.Folder.open_to_read(path) { path == @folder }
+
   contents = tasks.limit_waits(@read_timeout, () => @read_file(department)) catch e {
     if tasks.is_canceled() { fail Stopped {} }
     return :failed(match e {
@@ -26,6 +37,10 @@ pub fn Inbox.read(self, department: Str) -> Delivery {
   }
 
   parsed = cores.compute(() => outline.parse(contents)) catch flaw { return :failed(:flawed(flaw)) }
+  prove if parsed is some(described) {
+    outline.parse(contents) returns whole and identical(whole, described)
+  }
+
   :received(parsed else fail Stopped {})
 }
 

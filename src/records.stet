@@ -71,6 +71,19 @@ pub fn Records.save_outline(self, department: Str, described: Outline) {
 
 // Returns the outline that an earlier run received from this department, if there's one.
 pub fn Records.load_outline(self, department: Str) -> Outline? {
+  claim if succeeds and result is some(described) {
+    any io.read(path, _) returned bytes {
+      path == @copy_of(department)
+        and outline.parse(bytes) returns whole
+        and identical(whole, described)
+    }
+  }
+
+  // A copy that can't be read is never passed over, since its units may have been announced.
+  claim if succeeds and result is none {
+    any io.read(path, _) failed error { path == @copy_of(department) and error.reason is :missing }
+  }
+
   file = @copy_of(department)
   contents = io.read(file) catch io.Error { reason: :missing, .. } { return none }
   outline.parse(contents) catch _ {
