@@ -13,6 +13,31 @@ pub type Cause =
   // The fault is the origin's, which is the prerequisite or a unit that it depends on.
   | rejected_prerequisite(Text, origin: Text)
 
+// Whether the term bears the cause out. This doesn't follow chains of prerequisites, so it leaves
+// out whether there's a circle, and whether the origin or the failed file is the one to blame.
+pub spec fn Cause.is_borne_out(self, settled: Term, code: Str) -> Bool {
+  owners = settled.catalog.owners
+  match self {
+    :file_failed(department, problem) => owners.get(code) == department
+      and settled.deliveries.get(department) is some(:failed(recorded))
+      and recorded == problem
+    :not_described(department) => owners.get(code) == department
+      and settled.deliveries.get(department) is some(:received(described))
+      and not described.units.has(code)
+    :unknown_prerequisite(other) => is_held_by(settled, code, other) and not owners.has(other)
+    :circle(other) | :rejected_prerequisite(other, _) =>
+      is_held_by(settled, code, other) and owners.has(other)
+    :withdrawn_prerequisite(other, department) =>
+      is_held_by(settled, code, other) and settled.deliveries.get(department) is some(:failed(_))
+  }
+}
+
+spec fn is_held_by(settled: Term, code: Str, prerequisite: Str) -> Bool {
+  settled.admissions.offers.get(code) is some(offer)
+    and offer.prerequisites.has(prerequisite)
+    and not settled.admissions.turns.has(prerequisite)
+}
+
 // What's known of the whole graph of prerequisites. A unit's node is its position in the catalog.
 pub type Analysis {
   // Two units have the same label if each depends on the other.
@@ -76,6 +101,7 @@ fn node_of(settled: Term, code: Str) -> Int {
 // prerequisite that wasn't accepted.
 pub fn Analysis.causes(self, settled: Term, code: Str) -> List<Cause> {
   claim result.is_empty() == settled.admissions.is_accepted(code)
+  claim every cause in result { cause.is_borne_out(settled, code) }
 
   offer = settled.admissions.offers.get(code) else {
     department = settled.catalog.owners[code]

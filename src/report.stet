@@ -19,6 +19,11 @@ pub fn Report.of(settled: Term) -> Report {
     == settled.catalog.owners.keys().filter(code => not settled.admissions.is_accepted(code))
   claim every rejection in result.rejections { not rejection.causes.is_empty() }
 
+  // A file is only blamed for what happened to it, and a prerequisite only if it wasn't accepted.
+  claim every rejection in result.rejections {
+    every cause in rejection.causes { cause.is_borne_out(settled, rejection.code) }
+  }
+
   analysis = Analysis.new(settled)
   codes = settled.catalog.owners.keys().filter(code => not settled.admissions.is_accepted(code))
   rejections = codes.map(code => Rejection {
