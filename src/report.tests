@@ -33,7 +33,13 @@ data College {
   problems: List<Problem?>,
 }
 
-data ModelUnit { department: Int, is_described: Bool, needs: List<Int> }
+data ModelUnit {
+  department: Int,
+  is_described: Bool,
+  needs: List<Int>,
+  // Another department that describes it too, as needing nothing.
+  intruder: Int?,
+}
 
 const department_count = 4
 
@@ -51,10 +57,12 @@ fn random_college(edit rng: random.Rng) -> College {
   for _ in 0..size {
     var needs = List<Int>()
     for _ in 0..rng.below(3) { needs.push_unique(rng.below(size + 1)) }
+    (department, other) = (rng.below(department_count), rng.below(department_count))
     units.push(ModelUnit {
-      department: rng.below(department_count),
+      department,
       is_described: rng.below(10) > 0,
       needs,
+      intruder: if other != department and rng.below(3) == 0 { other } else { none },
     })
   }
 
@@ -133,10 +141,23 @@ fn College.rejections(self) -> List<Rejection> {
   rejections
 }
 
+fn College.strays(self) -> List<Stray> {
+  var departments = List<Int>(), strays = List<Stray>()
+  for unit in @units { departments.push_unique(unit.department) }
+  for d in departments.filter(department => @problems[department] is none) {
+    for n, unit in @units {
+      if unit.intruder == d { strays.push(Stray { code: "U{n}", department: "d{d}" }) }
+    }
+  }
+
+  strays
+}
+
 fn College.import_in_random_order(self, edit rng: random.Rng) -> Term {
   var listing = "", files = List.filled(department_count, Text())
   for n, unit in @units {
     listing.add("U{n} d{unit.department}\n")
+    if unit.intruder is some(d) { files[d].add("unit U{n} Forged\n") }
     if not unit.is_described { continue }
     files[unit.department].add("unit U{n} Title\n")
     for other in unit.needs { files[unit.department].add("requires U{other}\n") }
@@ -160,6 +181,6 @@ test "the report matches a plain model, whichever file finishes first" {
   for _ in 0..3_000 {
     college = random_college(edit rng)
     expect Report.of(college.import_in_random_order(edit rng))
-      == Report { rejections: college.rejections(), strays: [] }
+      == Report { rejections: college.rejections(), strays: college.strays() }
   }
 }
