@@ -477,14 +477,36 @@ test "the next run keeps what was received, and waits afresh for the rest" {
 test "an import isn't picked up with another catalog, or from a damaged copy" {
   with_college(() => {
     interrupt_import()
-    write_file("catalog", listing.lines().reversed().join("\n"))
-    expect run_import() == refusal(
-      "this import began with another catalog: see out/catalog.txt, or name a new folder"
-    )
+    reordered = listing.lines().reversed().join("\n")
+    reassigned = listing.replace("MATH1 math", "MATH1 art")
+    shortened = listing.replace("MATH1 math\n", "")
+    for other in [reordered, reassigned, shortened] {
+      write_file("catalog", other)
+      expect run_import() == refusal(
+        "this import began with another catalog: see out/catalog.txt, or name a new folder"
+      )
+    }
+
     write_file("catalog", listing)
     write_file("out/received/art.outline", "unit ART1")
     expect run_import()
       == refusal("out/received/art.outline is damaged: remove it, or name a new folder")
+  })
+}
+
+test "a copy that can't be read stops the worker, and doesn't cost its units" {
+  with_college(() => {
+    interrupt_import()
+    remove_file(Department.art.path())
+    main_host().edit_disk(disk => disk.denied = ["out/received/art.outline"])
+    expect run_import() == CommandResult {
+      exit_code: 3,
+      stderr: "outline-import: out/received/art.outline: access is denied\n",
+    }
+
+    main_host().edit_disk(disk => disk.denied = [])
+    expect run_import().exit_code == 1
+    expect read_file("out/accepted.outline") == accepted_without_physics
   })
 }
 

@@ -72,6 +72,12 @@ test "an outline reads back, and no shorter part of it does" (units: List<(Word,
   for size in 0..text.size - 1 { expect parse(text.bytes[..size]) fails :half_written }
 }
 
+// The saved copies and the registrar's result are both written by `format`.
+test "any title that parses is written out in full" (words: Text, repeats: u8) {
+  outline = parse("unit A {words.repeat(repeats)}\nend") catch _ { return }
+  expect parse(outline.format()).units.into_list() == outline.units.into_list()
+}
+
 test "a damaged file is either refused, or an outline that reads back" (position: u16, byte: u8) {
   var contents = copy sample.bytes
   contents[Int(position) % contents.size] = byte
