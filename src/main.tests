@@ -376,6 +376,19 @@ test "a read is given all of a long --read-timeout, and no more" {
   })
 }
 
+// The last read begins within 30 s of the deadline, and takes 30 s more.
+test "by default, the deadline is 10 minutes and a read may take 30 s" {
+  with_college(() => {
+    deliver(Department.all)
+    set_disk_fault(:stalled(Department.math.path()))
+    process = start_command("catalog inbox out")
+    expect process.wait_for_exit(10m + 29s) is none
+    expect process.wait_for_exit(32s) == 1
+    expect printed_report(process.stdout())
+      == report_without_math("is unreadable (no answer in 30s)")
+  })
+}
+
 test "no more files are read at once than --jobs allows" {
   with_college(() => {
     write_file("catalog", "ART1 art\nMATH1 math\nPHYS1 physics\n")
