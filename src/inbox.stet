@@ -26,6 +26,19 @@ pub fn Inbox.read(self, department: Str) -> Delivery {
     }
   }
 
+  // A file is only called missing if the system said so, and flawed if it didn't parse.
+  claim if succeeds and result is :failed(:missing) {
+    any io.Folder.read(_, name, _) failed error {
+      name == catalog.file_name(department) and error.reason is :missing
+    }
+  }
+
+  claim if succeeds and result is :failed(:flawed(flaw)) {
+    any io.Folder.read(_, name, _) returned bytes {
+      name == catalog.file_name(department) and outline.parse(bytes) fails found and found == flaw
+    }
+  }
+
   claim before io.Folder.open_to_read(path) { path == @folder }
 
   contents = tasks.limit_waits(@read_timeout, () => @read_file(department)) catch e {
