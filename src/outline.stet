@@ -69,7 +69,6 @@ fn parse_lines(all_lines: [Line]) -> Outline {
 
     if has_ended { fail line.mistake("only comments may follow 'end'") }
     words = line.text.words().list()
-    proof first_word_keeps_end(line.text.bytes)
     match words {
       ["unit", code, _, ..] => {
         line.check_code(code)

@@ -9,12 +9,6 @@ proof fn end_is_said(raw: [List<u8>]) {
   if raw.size > 0 { end_is_said(raw[..raw.size - 1]) }
 }
 
-proof fn first_word_keeps_end(text: [u8]) {
-  claim if text.starts_with("end") {
-    text.word_list().size > 0 and text.word_list()[0].starts_with("end")
-  }
-}
-
 proof fn whole_prefix_says_the_same(whole: [u8], written: [u8]) {
   require written.is_prefix_of(whole)
   require is_whole(statements(raw_lines(whole))), is_whole(statements(raw_lines(written)))
@@ -24,10 +18,7 @@ proof fn whole_prefix_says_the_same(whole: [u8], written: [u8]) {
   if whole.starts_with(mark) and written.size < mark.size {
     // A part of a byte-order mark is too short to say `end`.
     parts_one(written, '\n')
-    prove raw_lines(written) == [written]
-    prove written.trim().size < 3
   } else {
-    prove written.starts_with(mark) == whole.starts_with(mark)
     prefix_cuts_one_line(
       whole.strip_prefix(mark) else whole,
       written.strip_prefix(mark) else written,
@@ -50,12 +41,7 @@ proof fn prefix_cuts_one_line(whole: [u8], written: [u8]) {
   claim is_cut_from(whole.parts('\n'), written.parts('\n'))
 
   end = written.find_or_end('\n')
-  if end < written.size {
-    prove whole.find_or_end('\n') == end
-    prefix_cuts_one_line(whole[end + 1..], written[end + 1..])
-  } else {
-    prove whole.find_or_end('\n') >= end
-  }
+  if end < written.size { prefix_cuts_one_line(whole[end + 1..], written[end + 1..]) }
 }
 
 // The shorter file's `end` begins a line of the longer one, which can only be its own `end`.
@@ -64,18 +50,8 @@ proof fn cut_lines_say_the_same(whole: [List<u8>], written: [List<u8>]) {
   claim statements(written) == statements(whole)
 
   last = written.size - 1
-  statements_only_grow(whole, last)
   statements_only_grow(whole, last + 1)
-  end = statements(written).size - 1
-  if written[last].trim() == "end".bytes {
-    longer_line_keeps_end(whole[last], written[last])
-    prove statements(whole[..last + 1])[end].text == whole[last].trim()
-  } else {
-    prove statements(written) == statements(whole[..last])
-  }
-
-  prove statements(whole)[end].text.starts_with("end")
-  prove statements(whole).size == end + 1
+  if written[last].trim() == "end".bytes { longer_line_keeps_end(whole[last], written[last]) }
 }
 
 proof fn statements_only_grow(raw: [List<u8>], count: Int) {
