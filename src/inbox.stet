@@ -18,25 +18,25 @@ pub fn Inbox.new(folder: Path, read_timeout: Duration) -> Inbox { Inbox { folder
 // Makes one attempt to read a department's file.
 pub fn Inbox.read(self, department: Str) -> Delivery {
   // An outline only comes from parsing all that was read from the department's own file.
+  claim before io.Folder.open(_, name) { name == catalog.file_name(department) }
   claim if succeeds and result is :received(described) {
-    any io.Folder.read(_, name, _) returned bytes {
-      name == catalog.file_name(department)
-        and outline.parse(bytes) returns whole
-        and identical(whole, described)
+    any io.File.read_all(_, _) returned bytes {
+      outline.parse(bytes) returns whole and identical(whole, described)
     }
+  }
+
+  claim before io.File.read_all(file, _) {
+    any io.Folder.open(_, _) returned opened { opened.name == file.name }
   }
 
   // A file is only called missing if the system said so, and flawed if it didn't parse.
   claim if succeeds and result is :failed(:missing) {
-    any io.Folder.read(_, name, _) failed error {
-      name == catalog.file_name(department) and error.reason is :missing
-    }
+    (any io.Folder.open(_, _) failed error { error.reason is :missing })
+      or any io.File.read_all(_, _) failed error { error.reason is :missing }
   }
 
   claim if succeeds and result is :failed(:flawed(flaw)) {
-    any io.Folder.read(_, name, _) returned bytes {
-      name == catalog.file_name(department) and outline.parse(bytes) fails found and found == flaw
-    }
+    any io.File.read_all(_, _) returned bytes { outline.parse(bytes) fails found and found == flaw }
   }
 
   claim before io.Folder.open_to_read(path) { path == @folder }
@@ -78,7 +78,8 @@ const pause_when_busy = 100ms
 // still a hang and not a system error, so this asks again until the task's own limit.
 fn read_patiently(folder: io.Folder, name: Str, max_bytes: Int) -> List<u8> {
   loop {
-    return folder.read(name, max_bytes) catch e {
+    // `Folder.read` would take a file that was rewritten and grew for one that was appended to.
+    return folder.open(name).read_all(max_bytes) catch e {
       if e.reason is :busy and tasks.sleep(pause_when_busy) is :woke { continue }
       fail e
     }

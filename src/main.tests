@@ -1,5 +1,6 @@
 // These tests run the real main on a simulated machine, and play the departments.
 import file_details
+import io
 import sim
 import tasks
 import unix
@@ -133,6 +134,47 @@ test "a file that's half written, then invalid, then mended is imported" {
       waiting: math.outline is invalid (line 1: expected 'unit CODE TITLE', 'requires CODE...' or 'end')
 
       """
+  })
+}
+
+// Empties math's file and writes it again, as `cp` does, so that a read that's under way sees it.
+fn rewrite_math(contents: Str) {
+  main_host().run_function(() => {
+    {
+      file = io.open_to_write("inbox/math.outline")
+      file.resize(0)
+      file.add(contents)
+    } catch e {
+      panic("{e}")
+    }
+  })
+}
+
+// The comment makes it too long to be read in one piece.
+fn long_outline(title: Str, ending: Str) -> Text {
+  "unit MATH1 {title}\n#{"x".repeat(300_000)}\nunit MATH2 {title}\n{ending}"
+}
+
+test "a file that's rewritten at any file operation is imported as one version or the other" {
+  (old_ending, new_ending) =
+    each(("end\n", "end\n"), ("end\n", "end\n# Longer"), ("end\n# Longer", "end\n"))
+  with_college(() => {
+    write_file("catalog", "MATH1 math\nMATH2 math\n")
+    write_file(Department.math.path(), long_outline("Old", old_ending))
+    operation = each(1..=max_operations)
+    process = start_import()
+    (exit_code, rewritten) = sim.pause_at_file_operation(
+      operation,
+      1m,
+      () => process.wait_for_exit(1m),
+      _ => rewrite_math(long_outline("New", new_ending)),
+    )
+
+    expect exit_code == 0
+    if operation == max_operations { expect rewritten is none }  // So no operation was left out.
+    expect ["Old", "New"].any(
+      title => read_file("out/accepted.outline") == "unit MATH1 {title}\nunit MATH2 {title}\nend\n"
+    )
   })
 }
 
@@ -628,7 +670,7 @@ test "a stop at any file operation isn't taken for a failed file" {
   })
 }
 
-const max_operations = 120
+const max_operations = 160
 
 // A kill can leave a copy that's in place but not yet on the disk for good. The second run finds an
 // empty inbox, since a save of its own would make the copies beside it durable too.
