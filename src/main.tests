@@ -319,6 +319,16 @@ test "an inbox that goes away isn't reported as a file that was never sent" {
   })
 }
 
+test "an inbox that has hung before the worker starts is refused after --read-timeout" {
+  with_college(() => {
+    set_disk_fault(:stalled("inbox"))
+    process = start_import("--read-timeout 20s")
+    expect process.wait_for_exit(19s) is none
+    expect process.wait_for_exit(2s) == 2
+    expect process.stderr() == "outline-import: inbox: no answer in 20s\n"
+  })
+}
+
 test "a file that hangs holds up no other" {
   with_college(() => {
     deliver(Department.all)
