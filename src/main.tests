@@ -682,6 +682,39 @@ test "a stop at any file operation isn't taken for a failed file" {
 
 const max_operations = 160
 
+// Starts an import, and has the path hang just before each of its first file operations in turn.
+// Those take in the checks at the start and the first attempts at every file.
+fn start_and_hang(path: Str) -> HostProcess {
+  deliver([:art, :math])
+  process = start_import("--read-timeout 20s")
+  (_, hung) = sim.pause_at_file_operation(
+    each(1..=120),
+    1m,
+    () => process.wait_for_exit(15s),
+    _ => set_disk_fault(:stalled(path), optional: true),
+  )
+
+  expect hung is not none
+  process
+}
+
+test "whenever an input hangs, the run ends by itself" {
+  with_college(() => {
+    process = start_and_hang(each("catalog", "inbox"))
+    exit_code = process.wait_for_exit(1m + 20s * 2)
+    expect exit_code == if read_file("out/report.txt") is none { 2 } else { 1 }
+  })
+}
+
+test "whenever an input hangs, a signal stops the worker at once" {
+  with_college(() => {
+    process = start_and_hang(each("catalog", "inbox"))
+    process.signal(:term)
+    expect process.wait_for_exit(100ms) == 143
+    expect process.stderr().ends_with(stopped) and read_file("out/report.txt") is none
+  })
+}
+
 // A kill can leave a copy that's in place but not yet on the disk for good. The second run finds an
 // empty inbox, since a save of its own would make the copies beside it durable too.
 test "what's announced from a killed run's copies survives a power failure" {
