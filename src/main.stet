@@ -3,6 +3,7 @@
 // Imports the outline files in INBOX that CATALOG calls for, and writes the accepted units and the
 // rejection report to OUT.
 import cli
+import cores
 import io
 import sockets
 import system
@@ -45,27 +46,37 @@ fn read_catalog(options: Options) -> Catalog {
   }
 }
 
+// Runs a check of the paths that `what` names, and refuses to start if their mount has hung.
+fn check_in_time<E>(what: Str, timeout: Duration, check: concurrent fn() fails E) {
+  tasks.limit_waits(timeout, () => cores.without_blocking(check)) catch cores.Interrupted(_) {
+    fail Refusal { message: "{what}: no answer in {timeout}" }
+  }
+}
+
 // A mistyped inbox would otherwise look like one that no department had delivered to.
 fn open_inbox(options: Options) -> Inbox {
-  _ = io.Folder.open_to_read(options.inbox.path()) catch e {
-    fail Refusal { message: e.unquoted() }
-  }
+  folder = options.inbox.path()
+  check_in_time(options.inbox.text(), options.read_timeout, () => {
+    _ = io.Folder.open_to_read(folder) catch e { fail Refusal { message: e.unquoted() } }
+  })
 
-  Inbox.new(options.inbox.path(), options.read_timeout)
+  Inbox.new(folder, options.read_timeout)
 }
 
 // No result may overwrite an input, or be taken for one.
 fn check_apart(options: Options) {
-  (inbox_path, out_path) = (options.inbox.path(), options.out.path())
-  if io.is_within(out_path, inbox_path) or io.is_within(inbox_path, out_path) {
-    fail Refusal { message: "INBOX and OUT have to be separate folders" }
-  }
-
-  // The catalog may come through a pipe, which isn't in any folder.
   catalog_path = options.catalog.path()
-  if io.stat(catalog_path)?.kind == :file and io.is_within(catalog_path, out_path) {
-    fail Refusal { message: "CATALOG can't be in OUT" }
-  }
+  (inbox_path, out_path) = (options.inbox.path(), options.out.path())
+  check_in_time("CATALOG, INBOX or OUT", options.read_timeout, () => {
+    if io.is_within(out_path, inbox_path) or io.is_within(inbox_path, out_path) {
+      fail Refusal { message: "INBOX and OUT have to be separate folders" }
+    }
+
+    // The catalog may come through a pipe, which isn't in any folder.
+    if io.stat(catalog_path)?.kind == :file and io.is_within(catalog_path, out_path) {
+      fail Refusal { message: "CATALOG can't be in OUT" }
+    }
+  })
 }
 
 fn run(options: Options) -> u8 {
