@@ -15,6 +15,9 @@ pub type Inbox { folder: Path, read_timeout: Duration }
 
 pub fn Inbox.new(folder: Path, read_timeout: Duration) -> Inbox { Inbox { folder, read_timeout } }
 
+// Whether the worker would have met this error whatever the departments had done.
+spec fn is_own_trouble(error: io.Error) -> Bool { error.reason is :too_many }
+
 // Makes one attempt to read a department's file.
 pub fn Inbox.read(self, department: Str) -> Delivery {
   // An outline only comes from parsing all that was read from the department's own file.
@@ -37,6 +40,13 @@ pub fn Inbox.read(self, department: Str) -> Delivery {
 
   claim if succeeds and result is :failed(:flawed(flaw)) {
     any io.File.read_all(_, _) returned bytes { outline.parse(bytes) fails found and found == flaw }
+  }
+
+  // It's only called unreadable for an error that says something about it, or about the inbox.
+  claim if succeeds and result is :failed(:unreadable(_)) {
+    (any io.Folder.open_to_read(_) failed error { not is_own_trouble(error) })
+      or (any io.Folder.open(_, _) failed error { not is_own_trouble(error) })
+      or any io.File.read_all(_, _) failed error { not is_own_trouble(error) }
   }
 
   claim before io.Folder.open_to_read(path) { path == @folder }
