@@ -40,6 +40,7 @@
 - Each run prints every accepted unit after its prerequisites, including those of earlier runs. The
   order is otherwise that in which the files finished.
 - A link, a pipe, a folder, or a file over a quarter of the worker's memory is unreadable.
+- Whatever `--jobs` says, it reads no more files at once than an eighth of its limit on open files.
 - After the deadline, a system error is tried twice more, 0.1 s apart, in case it passes.
 - A read that hangs, or finds its file busy, takes up one of `--jobs` until `--read-timeout`, so a
   run can outlast its deadline. That isn't a system error. Once the deadline has come, such a file

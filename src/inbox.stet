@@ -18,7 +18,7 @@ pub fn Inbox.new(folder: Path, read_timeout: Duration) -> Inbox { Inbox { folder
 // Whether the worker would have met this error whatever the departments had done.
 spec fn is_own_trouble(error: io.Error) -> Bool { error.reason is :too_many }
 
-// Makes one attempt to read a department's file.
+// Makes one attempt to read a department's file. It fails if the worker is out of open files.
 pub fn Inbox.read(self, department: Str) -> Delivery {
   // An outline only comes from parsing all that was read from the department's own file.
   claim before io.Folder.open(_, name) { name == catalog.file_name(department) }
@@ -56,6 +56,7 @@ pub fn Inbox.read(self, department: Str) -> Delivery {
     return :failed(match e {
       Problem(problem) => problem
       cores.Interrupted(_) => :hung(@read_timeout)
+      io.Error(error) => fail error
     })
   }
 
@@ -73,10 +74,12 @@ fn Inbox.read_file(self, department: Str) -> List<u8> {
   max_bytes = largest_file()
   cores.without_blocking(() => {
     folder = io.Folder.open_to_read(@folder) catch e {
+      if e.reason is :too_many { fail e }
       fail Problem.unreadable("the inbox can't be opened: {e.reason}")
     }
 
     read_patiently(folder, catalog.file_name(department), max_bytes) catch e {
+      if e.reason is :too_many { fail e }
       fail if e.reason is :missing { Problem.missing } else { Problem.unreadable("{e.reason}") }
     }
   })

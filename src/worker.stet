@@ -2,6 +2,7 @@
 // and takes the deliveries in the order that they finish.
 import io
 import queue
+import runtime
 import semaphore
 import system
 import tasks
@@ -26,7 +27,7 @@ pub fn run(job: Job) -> Term {
   var state = Term.new(job.catalog)
   resume(edit state, job.records)
   departments = job.catalog.departments().filter(department => not state.deliveries.has(department))
-  with ReadSlots = semaphore.Semaphore.new(min(job.max_reads, departments.size)) {
+  with ReadSlots = semaphore.Semaphore.new(min(reads_at_once(job), departments.size)) {
     queue.Queue<(Text, Delivery)>.new(departments.size).with_handle(finished => {
       _ = tasks.all(
         () => for _ in departments {
@@ -42,6 +43,14 @@ pub fn run(job: Job) -> Term {
   }
 
   state
+}
+
+// An attempt has a few files open at once. This leaves room for those, and for the worker's own.
+const handles_per_read = 8
+
+fn reads_at_once(job: Job) -> Int {
+  handles = runtime.read(:handles) else return job.max_reads
+  min(job.max_reads, max(handles / handles_per_read, 1))
 }
 
 // Takes in the outlines that earlier runs received. Their files in the inbox aren't read again, so
