@@ -23,7 +23,7 @@
 - The first whole, valid version of a file is the one that's imported. Later changes to it are
   ignored, even after an interruption.
 - One mistake in a file, such as a line that can't be parsed or a unit that's described twice, makes
-  the whole file invalid. Only the first mistake is reported.
+  the whole file invalid. Only the first mistake is reported, with up to 40 bytes of a code.
 - A failed file's cause is the one that its last attempt met.
 - A file has to be emptied before it's rewritten, or be renamed into place, as editors and `cp` do.
   If it's overwritten in place, its old `end` line can make it look whole.
@@ -39,7 +39,9 @@
   names the first in catalog order, and failed files come before the rest.
 - Each run prints every accepted unit after its prerequisites, including those of earlier runs. The
   order is otherwise that in which the files finished.
-- A link, a pipe, a folder, or a file over a quarter of the worker's memory is unreadable.
+- A link, a pipe, a folder, or a file over 1/512 of the worker's memory is unreadable. That's 2 MB
+  for each GB that the machine, its container or `STET_MEMORY` gives it. The valid outlines also have
+  to fit in memory together.
 - Whatever `--jobs` says, it reads no more files at once than an eighth of its limit on open files.
 - After the deadline, a system error is tried twice more, 0.1 s apart, in case it passes.
 - A read that hangs, or finds its file busy, takes up one of `--jobs` until `--read-timeout`, so a

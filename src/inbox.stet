@@ -99,8 +99,12 @@ fn read_patiently(folder: io.Folder, name: Str, max_bytes: Int) -> List<u8> {
   }
 }
 
-// An outline takes many times its size in memory. A file that couldn't fit is left unread, since it
-// would end the whole import and not just its own part.
+// A file can take some 70 times its size in memory, and 8 are read at once by default.
+const memory_per_file_byte = 512
+
+// A file that might not fit is left unread, since it would end the whole import and not just its
+// own part.
 fn largest_file() -> Int {
-  if runtime.read(:memory_limit) is some(memory) { memory / 4 } else { system.no_limit }
+  memory = runtime.read(:memory_limit) else return system.no_limit
+  memory / memory_per_file_byte
 }

@@ -72,7 +72,7 @@ fn parse_lines(all_lines: [Line]) -> Outline {
     match words {
       ["unit", code, _, ..] => {
         line.check_code(code)
-        if units.has(code) { fail line.mistake("{code} is described twice") }
+        if units.has(code) { fail line.mistake("{shortened(code)} is described twice") }
         units[code] = Unit { title: words[2..].join(" "), prerequisites: [] }
       }
       ["requires", _, ..] => {
@@ -91,6 +91,13 @@ fn parse_lines(all_lines: [Line]) -> Outline {
   // Naming a prerequisite twice is the same as naming it once.
   for _, edit unit in units { unit.prerequisites = Set.of(unit.prerequisites).keys() }
   Outline { units }
+}
+
+const longest_quote = 40
+
+// The report repeats a file's mistake for each of its units, so a mistake can't quote much.
+fn shortened(code: Str) -> Text {
+  if code.size <= longest_quote { code } else { "{code.first_bytes(longest_quote)}..." }
 }
 
 // Returns the contents of a file that has this outline.

@@ -55,6 +55,12 @@ test "a mistake is reported with its line" {
   expect mistake_in("end\nunit A a\nend") == "line 2: only comments may follow 'end'"
 }
 
+test "a mistake quotes only the start of a long code" {
+  code = "x".repeat(40)
+  expect mistake_in("unit {code} a\nunit {code} b\nend") == "line 2: {code} is described twice"
+  expect mistake_in("unit {code}y a\nunit {code}y b\nend") == "line 2: {code}... is described twice"
+}
+
 // Most of these are also words of the format.
 type Word = end | unit | requires | other
 

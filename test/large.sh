@@ -3,6 +3,9 @@
 # slow search or a deep recursion. It runs in an empty folder.
 set -e
 
+# The largest file here is under 2 MB, and this allows 4 MB on any machine.
+export STET_MEMORY=2G
+
 n=50000
 mkdir inbox
 awk -v n=$n '
