@@ -559,6 +559,15 @@ test "an import isn't picked up with another catalog, or from a damaged copy" {
   })
 }
 
+test "outlines that were in OUT before the import began aren't taken for its copies" {
+  with_college(() => {
+    deliver(Department.all)
+    write_file("out/received/art.outline", "unit ART1 Last term's drawing\nend\n")
+    expect run_import()
+      == refusal("out/received isn't from this import: move it, or name a new folder")
+  })
+}
+
 test "a copy that can't be read stops the worker, and doesn't cost its units" {
   with_college(() => {
     interrupt_import()
