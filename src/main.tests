@@ -568,6 +568,36 @@ test "outlines that were in OUT before the import began aren't taken for its cop
   })
 }
 
+test "whatever is left of another term's import, none of it is used or overwritten" {
+  with_college(() => {
+    write_file("catalog", "ART1 art\nART2 art\n")
+    write_file(Department.art.path(), "unit ART1 Last term's drawing\nend\n")
+    expect run_import().exit_code == 1
+    var kept = Map<Text, Text?>()
+    for name in ["catalog.txt", "received/art.outline", "accepted.outline", "report.txt"] {
+      if each(true, false) { kept[name] = read_file("out/{name}") }
+    }
+
+    for name, contents in kept {
+      write_file("reused/{name}", contents else panic("it was saved"))
+    }
+
+    write_file("reused/log", "The registrar may keep other files here.")
+    write_file("catalog", listing)
+    deliver([:art, :math, :chemistry])
+    result = run_command("catalog inbox reused --deadline 0s")
+    for name, contents in kept { expect read_file("reused/{name}") == contents }
+    if kept.is_empty() {
+      expect read_file("reused/accepted.outline") == accepted_without_physics
+    } else {
+      expect result.exit_code == 2 and result.stdout == ""
+
+      // A refusal leaves nothing behind that would let the next run in.
+      expect run_command("catalog inbox reused --deadline 0s") == result
+    }
+  })
+}
+
 test "a copy that can't be read stops the worker, and doesn't cost its units" {
   with_college(() => {
     interrupt_import()
