@@ -48,7 +48,7 @@
   run can outlast its deadline. That isn't a system error. Once the deadline has come, such a file
   gets the attempt that's under way or in line, and one more.
 - It refuses to start if INBOX can't be opened, if INBOX or OUT is inside the other, if CATALOG is
-  in OUT, if another worker is using OUT, if the import there began with another catalog, or if a
-  copy there is damaged. It also refuses if one of the three gives no answer to those checks in
-  `--read-timeout`.
+  in OUT, or if those checks get no answer in `--read-timeout`. It also refuses if another worker is
+  using OUT, if the import there began with another catalog, if a copy there is damaged, or if OUT
+  has `received` or `accepted.outline` but no `catalog.txt`.
 - If OUT hangs later, the worker waits for it. A signal then ends it after 10 s, as a crash would.

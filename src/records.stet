@@ -37,7 +37,7 @@ pub fn Records.open(folder: Path, units: Catalog) -> Records {
   }
 
   records.keep_catalog(units)
-  io.make_folders("{folder}/received")
+  io.make_folders(records.copies_folder())
   records
 }
 
@@ -46,6 +46,7 @@ fn Records.keep_catalog(self, units: Catalog) {
   file: Path = "{@folder}/catalog.txt"
   listing = units.format()
   if not io.exists(file) {
+    @check_unused()
     io.save(file, listing)
   } else if io.read(file) != listing.bytes {
     fail Refusal {
@@ -54,8 +55,21 @@ fn Records.keep_catalog(self, units: Catalog) {
   }
 }
 
+// An import saves its catalog first, so anything that's there ahead of it isn't the import's own.
+fn Records.check_unused(self) {
+  for path in [@copies_folder(), @accepted_file()] {
+    if io.exists(path) {
+      fail Refusal {
+        message: "{path.display()} isn't from this import: move it, or name a new folder",
+      }
+    }
+  }
+}
+
+fn Records.copies_folder(self) -> Path { "{@folder}/received" }
+
 fn Records.copy_of(self, department: Str) -> Path {
-  "{@folder}/received/{catalog.file_name(department)}"
+  "{@copies_folder()}/{catalog.file_name(department)}"
 }
 
 // Whether the file has been saved in a way that survives a power failure.
