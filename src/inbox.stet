@@ -49,6 +49,12 @@ pub fn Inbox.read(self, department: Str) -> Delivery {
       or any io.File.read_all(_, _) failed error { not is_own_trouble(error) }
   }
 
+  // An earlier error doesn't excuse blaming the file for a later one that was the worker's own.
+  claim if succeeds and result is :failed(:unreadable(_)) {
+    (every io.Folder.open(_, _) failed error { not is_own_trouble(error) })
+      and every io.File.read_all(_, _) failed error { not is_own_trouble(error) }
+  }
+
   claim before io.Folder.open_to_read(path) { path == @folder }
 
   contents = tasks.limit_waits(@read_timeout, () => @read_file(department)) catch e {
