@@ -1,6 +1,14 @@
 # Notes
 
 ## Open questions about the spec
+- **Does any department overwrite its file in place, as `rsync --inplace` does?** Here a file has to
+  be emptied first or renamed into place, as editors and `cp` do. Otherwise its old `end` line can
+  make it look whole halfway through, which breaks rule 4: a unit can be accepted with part of its
+  title and without its prerequisites. A checksum on the `end` line would rule that out, but files
+  could no longer be written by hand. Waiting until a file is quiet would only make it rarer.
+- **Is a unit withdrawn or rejected if its circle also depends on a failed file?** Here it's
+  withdrawn. If it only depends on the file through the circle, its line names just the circle, and
+  the file is on another unit's line. It could be called rejected, or get a line for each.
 - **Should a late file be able to join an import that has finished?** Here it can't. The report is
   final, and the registrar starts a new import, in a new folder, on the same inbox.
 - **Should the time before an interruption count toward the deadline?** Here it doesn't. Each run
@@ -25,9 +33,10 @@
 - One mistake in a file, such as a line that can't be parsed or a unit that's described twice, makes
   the whole file invalid. Only the first mistake is reported, with up to 40 bytes of a code.
 - A failed file's cause is the one that its last attempt met.
-- A file has to be emptied before it's rewritten, or be renamed into place, as editors and `cp` do.
-  If it's overwritten in place, its old `end` line can make it look whole.
-- Files are UTF-8, with no control characters but tabs. CR LF and a byte-order mark are allowed.
+- Files are UTF-8, and a line can have no ASCII control characters but tabs, apart from white space
+  at its ends. CR LF and a byte-order mark are allowed. A file in UTF-16 is reported as half written,
+  since no `end` line is found in it.
+- The catalog has no `end` line, so it has to be finished before the worker starts.
 - A unit's code has ASCII letters, digits, `-`, `_` and `.`, and its case matters. A department's
   name has a to z, digits, `-` and `_`. The catalog can't list a unit twice.
 - A unit needs a title, in which runs of spaces become one. It may have several `requires` lines,
@@ -51,4 +60,6 @@
   in OUT, or if those checks get no answer in `--read-timeout`. It also refuses if another worker is
   using OUT, if the import there began with another catalog, if a copy there is damaged, or if OUT
   has `received` or `accepted.outline` but no `catalog.txt`.
+- If a signal or a failed print comes once the report is saved, the import has still finished. The
+  worker says that it stopped or failed, and the next run points to the report.
 - If OUT hangs later, the worker waits for it. A signal then ends it after 10 s, as a crash would.
