@@ -32,6 +32,12 @@ pub spec fn Cause.is_borne_out(self, settled: Term, code: Str) -> Bool {
   }
 }
 
+// Whether the cause tells the registrar of a file that did fail.
+pub spec fn Cause.names_failed_file(self, settled: Term) -> Bool {
+  self is :file_failed(department, _) | :withdrawn_prerequisite(_, department)
+    and settled.deliveries.get(department) is some(:failed(_))
+}
+
 spec fn is_held_by(settled: Term, code: Str, prerequisite: Str) -> Bool {
   settled.admissions.offers.get(code) is some(offer)
     and offer.prerequisites.has(prerequisite)

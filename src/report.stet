@@ -24,6 +24,13 @@ pub fn Report.of(settled: Term) -> Report {
     every cause in rejection.causes { cause.is_borne_out(settled, rejection.code) }
   }
 
+  // The registrar can tell whom to chase from a withdrawn unit's own lines.
+  claim every rejection in result.rejections {
+    if rejection.is_withdrawn {
+      any cause in rejection.causes { cause.names_failed_file(settled) }
+    }
+  }
+
   analysis = Analysis.new(settled)
   codes = settled.catalog.owners.keys().filter(code => not settled.admissions.is_accepted(code))
   rejections = codes.map(code => Rejection {

@@ -184,3 +184,23 @@ test "the report matches a plain model, whichever file finishes first" {
       == Report { rejections: college.rejections(), strays: college.strays() }
   }
 }
+
+// This reads the text as the registrar would, and doesn't use the model's causes.
+test "every withdrawn unit has a line that names a failed file, its own or one that it depends on" {
+  var rng = random.new(2)
+  for _ in 0..3_000 {
+    college = random_college(edit rng)
+    text = Report.of(college.import_in_random_order(edit rng)).format()
+    for unit in 0..college.units.size {
+      own_lines = text.lines().filter(line => line.starts_with("withdrawn U{unit}: "))
+      failed_files = college.chain(unit)
+        .filter(other => college.is_lost(other))
+        .map(lost => "d{college.units[lost].department}.outline")
+      if failed_files.is_empty() {
+        expect own_lines.is_empty()
+      } else {
+        expect own_lines.any(line => failed_files.any(file => line.contains(file)))
+      }
+    }
+  }
+}
