@@ -6,9 +6,6 @@
   make it look whole halfway through, which breaks rule 4: a unit can be accepted with part of its
   title and without its prerequisites. A checksum on the `end` line would rule that out, but files
   could no longer be written by hand. Waiting until a file is quiet would only make it rarer.
-- **Is a unit withdrawn or rejected if its circle also depends on a failed file?** Here it's
-  withdrawn. If it only depends on the file through the circle, its line names just the circle, and
-  the file is on another unit's line. It could be called rejected, or get a line for each.
 - **Should a late file be able to join an import that has finished?** Here it can't. The report is
   final, and the registrar starts a new import, in a new folder, on the same inbox.
 - **Should the time before an interruption count toward the deadline?** Here it doesn't. Each run
@@ -26,6 +23,8 @@
    waiting forever.
 6. Stopping the worker, or a crash, never rejects a unit and never takes back an accepted one.
 7. The departments' files are never changed.
+8. Every withdrawn unit has a line of its own that names a failed file, which is its own or one that
+   it depends on.
 
 ## Other rules
 - The first whole, valid version of a file is the one that's imported. Later changes to it are
@@ -46,6 +45,9 @@
 - A unit's causes are in the order of its prerequisites. One that depends on a failed file is called
   withdrawn even if it has other causes. Where a prerequisite has several faults behind it, the line
   names the first in catalog order, and failed files come before the rest.
+- If none of a withdrawn unit's other lines names a failed file, one last line says `its circle
+  depends on FILE, which failed`. Of the failed files' units that it depends on, directly or through
+  a chain, that's the file of the first in catalog order.
 - Each run prints every accepted unit after its prerequisites, including those of earlier runs. The
   order is otherwise that in which the files finished.
 - A link, a pipe, a folder, or a file over 1/512 of the worker's memory is unreadable. That's 2 MB

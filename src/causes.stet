@@ -12,6 +12,17 @@ pub type Cause =
   | withdrawn_prerequisite(Text, department: Text)
   // The fault is the origin's, which is the prerequisite or a unit that it depends on.
   | rejected_prerequisite(Text, origin: Text)
+  // Another unit in its circle depends on one of that department's.
+  | withdrawn_circle(department: Text)
+
+// Whether a unit that has this cause is withdrawn, whatever others it has.
+pub fn Cause.withdraws(self) -> Bool {
+  match self {
+    :file_failed(_, _) | :withdrawn_prerequisite(_, _) | :withdrawn_circle(_) => true
+    :not_described(_) | :unknown_prerequisite(_) | :circle(_) | :rejected_prerequisite(_, _) =>
+      false
+  }
+}
 
 // Whether the term bears the cause out. This doesn't follow chains of prerequisites, so it leaves
 // out whether there's a circle, and whether the origin or the failed file is the one to blame.
@@ -29,13 +40,14 @@ pub spec fn Cause.is_borne_out(self, settled: Term, code: Str) -> Bool {
       is_held_by(settled, code, other) and owners.has(other)
     :withdrawn_prerequisite(other, department) =>
       is_held_by(settled, code, other) and settled.deliveries.get(department) is some(:failed(_))
+    :withdrawn_circle(department) => settled.deliveries.get(department) is some(:failed(_))
   }
 }
 
 // Whether the cause tells the registrar of a file that did fail.
 pub spec fn Cause.names_failed_file(self, settled: Term) -> Bool {
-  self is :file_failed(department, _) | :withdrawn_prerequisite(_, department)
-    and settled.deliveries.get(department) is some(:failed(_))
+  self is :file_failed(owner, _) | :withdrawn_prerequisite(_, owner) | :withdrawn_circle(owner)
+    and settled.deliveries.get(owner) is some(:failed(_))
 }
 
 spec fn is_held_by(settled: Term, code: Str, prerequisite: Str) -> Bool {
@@ -89,11 +101,6 @@ fn is_fully_known(settled: Term, code: Str) -> Bool {
   offer.prerequisites.all(other => settled.catalog.owners.has(other))
 }
 
-// Whether a unit that wasn't accepted belongs to a failed file, or depends on one that does.
-pub fn Analysis.is_withdrawn(self, settled: Term, code: Str) -> Bool {
-  has_failed_file(settled, @origin(settled, code))
-}
-
 fn Analysis.origin(self, settled: Term, code: Str) -> Text {
   origin = @origins[node_of(settled, code)] else panic("a unit is only held because of a fault")
   settled.catalog.owners.key_at(origin)
@@ -104,7 +111,7 @@ fn node_of(settled: Term, code: Str) -> Int {
 }
 
 // Returns why a unit of the catalog wasn't accepted. If it was described, there's a cause for each
-// prerequisite that wasn't accepted.
+// prerequisite that wasn't accepted, and one more if it's withdrawn and none of those says why.
 pub fn Analysis.causes(self, settled: Term, code: Str) -> List<Cause> {
   claim result.is_empty() == settled.admissions.is_accepted(code)
   claim every cause in result { cause.is_borne_out(settled, code) }
@@ -117,9 +124,15 @@ pub fn Analysis.causes(self, settled: Term, code: Str) -> List<Cause> {
     }
   }
 
-  offer.prerequisites
+  direct = offer.prerequisites
     .filter(other => not settled.admissions.is_accepted(other))
     .map(other => @cause_from(settled, code, other))
+  if direct.is_empty() or direct.any(cause => cause.withdraws()) { return direct }
+
+  // Any failed file that it depends on is then behind a prerequisite in its circle.
+  origin = @origin(settled, code)
+  if not has_failed_file(settled, origin) { return direct }
+  direct + [:withdrawn_circle(settled.catalog.owners[origin])]
 }
 
 fn Analysis.cause_from(self, settled: Term, code: Str, prerequisite: Str) -> Cause {

@@ -14,7 +14,7 @@ fn causes_of(settled: Term, code: Str) -> List<Cause> {
 }
 
 fn is_withdrawn(settled: Term, code: Str) -> Bool {
-  Analysis.new(settled).is_withdrawn(settled, code)
+  causes_of(settled, code).any(cause => cause.withdraws())
 }
 
 test "a failed file is blamed all along a chain" {

@@ -33,10 +33,9 @@ pub fn Report.of(settled: Term) -> Report {
 
   analysis = Analysis.new(settled)
   codes = settled.catalog.owners.keys().filter(code => not settled.admissions.is_accepted(code))
-  rejections = codes.map(code => Rejection {
-    code,
-    is_withdrawn: analysis.is_withdrawn(settled, code),
-    causes: analysis.causes(settled, code),
+  rejections = codes.map(code => {
+    found = analysis.causes(settled, code)
+    Rejection { code, is_withdrawn: found.any(cause => cause.withdraws()), causes: found }
   })
 
   Report { rejections, strays: strays_of(settled) }
@@ -86,5 +85,7 @@ fn describe(cause: Cause, code: Str) -> Text {
       "requires {other}, which is rejected"
     :rejected_prerequisite(other, origin) =>
       "requires {other}, which is rejected because of {origin}"
+    :withdrawn_circle(department) =>
+      "its circle depends on {catalog.file_name(department)}, which failed"
   }
 }

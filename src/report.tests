@@ -113,7 +113,15 @@ fn College.causes(self, unit: Int) -> List<Cause> {
   department = "d{@units[unit].department}"
   if @problem(unit) is some(problem) { return [:file_failed(department, problem)] }
   if not @is_heard_of(unit) { return [:not_described(department)] }
-  @needs(unit).filter(other => not @goes_through(other)).map(other => @cause_from(unit, other))
+  var found =
+    @needs(unit).filter(other => not @goes_through(other)).map(other => @cause_from(unit, other))
+  if @chain(unit).filter(other => @is_lost(other)).min() is some(first_lost) {
+    if not found.any(cause => cause is :withdrawn_prerequisite(_, _)) {
+      found.push(:withdrawn_circle("d{@units[first_lost].department}"))
+    }
+  }
+
+  found
 }
 
 fn College.cause_from(self, unit: Int, needed: Int) -> Cause {
