@@ -144,6 +144,43 @@ test "a file that's half written, then invalid, then mended is imported" {
   })
 }
 
+type ByteOrder = little_endian | big_endian
+
+fn in_utf16(text: Str, order: ByteOrder) -> List<u8> {
+  var contents = List<u8>()
+  for char in text.chars {
+    unit = u16(Int(char))
+    if order is :little_endian { contents.put_le16(unit) } else { contents.put_be16(unit) }
+  }
+
+  contents
+}
+
+test "a file in UTF-16 is invalid, but without its mark it's taken for a half-written one" {
+  (mark, problem) = each(
+    ("\u{feff}", "is invalid (line 1: not UTF-8)"),
+    ("", "is half written (it has no 'end' line)"),
+  )
+  contents = in_utf16("{mark}unit A Algebra\r\nend\r\n", each(ByteOrder.all))
+  with_college(() => {
+    expect import_at_once("A m\n", [("m", contents)])
+      == CommandResult { exit_code: 1, stdout: "withdrawn A: m.outline {problem}\n" }
+  })
+}
+
+test "a file in UTF-16 is tried again, and imported once it's saved as UTF-8" {
+  contents = in_utf16("\u{feff}{Department.math.contents}", each(ByteOrder.all))
+  with_college(() => {
+    deliver([:art, :chemistry, :physics])
+    write_file(Department.math.path(), contents)
+    process = start_import()
+    wait(59s)
+    deliver([:math])
+    expect process.wait_for_exit(2s) == 0
+    expect process.stderr() == "waiting: math.outline is invalid (line 1: not UTF-8)\n"
+  })
+}
+
 // Empties math's file and writes it again, as `cp` does, so that a read that's under way sees it.
 fn rewrite_math(contents: Str) {
   main_host().run_function(() => {
