@@ -25,9 +25,19 @@ spec fn is_whole(said: [Statement]) -> Bool {
     and every i in 0..said.size - 1 { not said[i].text.starts_with("end") }
 }
 
+spec fn is_marked_utf16(contents: [u8]) -> Bool {
+  contents.size >= 2 and (contents[0], contents[1]) is (0xff, 0xfe) | (0xfe, 0xff)
+}
+
 pub fn parse(contents: [u8]) -> Outline {
   claim if succeeds { is_whole(statements(raw_lines(contents))) }
-  claim (fails :half_written) == every line in raw_lines(contents) { line.trim() != "end".bytes }
+
+  // A file that says it's in UTF-16 needs saving again, and no amount of finishing would mend it.
+  claim if is_marked_utf16(contents) {
+    fails :invalid(mistake) and mistake.line_number == 1 and mistake.message == "not UTF-8"
+  } else {
+    (fails :half_written) == every line in raw_lines(contents) { line.trim() != "end".bytes }
+  }
 
   // A gap that hasn't been written yet reads as zeros.
   claim if contents.has(0) { fails }
@@ -47,6 +57,19 @@ pub proof fn cut_file_is_never_misread(whole: [u8], written: [u8]) {
   if parse(whole) returns _ and parse(written) returns _ {
     whole_prefix_says_the_same(whole, written)
     prove identical(lines.split(written), lines.split(whole))
+  }
+}
+
+// If the cut loses anything that a valid file says, which ends with `end`, it's called half
+// written.
+pub proof fn cut_file_is_half_written(whole: [u8], written: [u8]) {
+  require written.is_prefix_of(whole)
+  require statements(raw_lines(written)) != statements(raw_lines(whole))
+  claim if parse(whole) returns _ { parse(written) fails :half_written }
+
+  if parse(whole) returns _ and any line in raw_lines(written) { line.trim() == "end".bytes } {
+    end_is_said(raw_lines(written))
+    whole_prefix_says_the_same(whole, written)
   }
 }
 

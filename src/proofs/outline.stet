@@ -1,17 +1,19 @@
-// Why a half-written file can't pass for a whole one.
+// Why a half-written file can't pass for a whole one, or for an invalid one.
 part of outline
 
+spec fn says_end(said: [Statement]) -> Bool {
+  any statement in said { statement.text == "end".bytes }
+}
+
 proof fn end_is_said(raw: [List<u8>]) {
-  claim if any line in raw { line.trim() == "end".bytes } {
-    any statement in statements(raw) { statement.text == "end".bytes }
-  }
+  claim if any line in raw { line.trim() == "end".bytes } { says_end(statements(raw)) }
 
   if raw.size > 0 { end_is_said(raw[..raw.size - 1]) }
 }
 
 proof fn whole_prefix_says_the_same(whole: [u8], written: [u8]) {
   require written.is_prefix_of(whole)
-  require is_whole(statements(raw_lines(whole))), is_whole(statements(raw_lines(written)))
+  require is_whole(statements(raw_lines(whole))), says_end(statements(raw_lines(written)))
   claim statements(raw_lines(written)) == statements(raw_lines(whole))
 
   mark: [u8] = [0xef, 0xbb, 0xbf]
@@ -46,7 +48,7 @@ proof fn prefix_cuts_one_line(whole: [u8], written: [u8]) {
 
 // The shorter file's `end` begins a line of the longer one, which can only be its own `end`.
 proof fn cut_lines_say_the_same(whole: [List<u8>], written: [List<u8>]) {
-  require is_cut_from(whole, written), is_whole(statements(whole)), is_whole(statements(written))
+  require is_cut_from(whole, written), is_whole(statements(whole)), says_end(statements(written))
   claim statements(written) == statements(whole)
 
   last = written.size - 1
