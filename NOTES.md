@@ -33,8 +33,7 @@
   the whole file invalid. Only the first mistake is reported, with up to 40 bytes of a code.
 - A failed file's cause is the one that its last attempt met.
 - Files are UTF-8, and a line can have no ASCII control characters but tabs, apart from white space
-  at its ends. CR LF and a byte-order mark are allowed. A file in UTF-16 is reported as half written,
-  since no `end` line is found in it.
+  at its ends. CR LF and a byte-order mark are allowed.
 - The catalog has no `end` line, so it has to be finished before the worker starts.
 - A unit's code has ASCII letters, digits, `-`, `_` and `.`, and its case matters. A department's
   name has a to z, digits, `-` and `_`. The catalog can't list a unit twice.

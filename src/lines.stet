@@ -8,12 +8,18 @@ pub data Mistake { line_number: Int, message: Text }
 
 pub fn Line.mistake(self, message: Str) -> Mistake { Mistake { line_number: @number, message } }
 
+pub fn not_utf8(line_number: Int) -> Mistake { Mistake { line_number, message: "not UTF-8" } }
+
 pub fn Mistake.describe(self) -> Text { "line {@line_number}: {@message}" }
 
 const byte_order_mark: [u8] = [0xef, 0xbb, 0xbf]
 
 pub fn without_byte_order_mark(contents: [u8]) -> [u8] {
   contents.strip_prefix(byte_order_mark) else contents
+}
+
+pub fn has_utf16_mark(contents: [u8]) -> Bool {
+  contents.starts_with([0xff, 0xfe]) or contents.starts_with([0xfe, 0xff])
 }
 
 pub spec fn raw_lines(contents: [u8]) -> List<List<u8>> {
@@ -51,7 +57,7 @@ pub fn split(contents: [u8]) -> List<Line> {
     invariant every i in 0..number { not raw[i].has(0) }
 
     number += 1
-    text = bytes.trim().utf8() else fail Mistake { line_number: number, message: "not UTF-8" }
+    text = bytes.trim().utf8() else fail not_utf8(number)
 
     // Comments are checked too. A part of a file that hasn't been written yet can read as zeros,
     // and a comment that ran into those would hide the lines that belong there.

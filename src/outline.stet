@@ -42,8 +42,11 @@ pub fn parse(contents: [u8]) -> Outline {
   // A gap that hasn't been written yet reads as zeros.
   claim if contents.has(0) { fails }
 
-  // This comes first, because a file that's cut short may stop inside a word or a character, and
-  // that's no mistake of its author's.
+  // No `end` line would be found in UTF-16, even in a finished file.
+  if lines.has_utf16_mark(contents) { fail Flaw.invalid(lines.not_utf8(1)) }
+
+  // This comes before the other mistakes, because a file that's cut short may stop inside a word or
+  // a character, and that's no mistake of its author's.
   if not has_end_line(contents) { fail Flaw.half_written }
   proof end_is_said(raw_lines(contents))
   parse_lines(lines.split(contents)) catch mistake { fail Flaw.invalid(mistake) }
