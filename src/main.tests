@@ -181,6 +181,44 @@ test "a file in UTF-16 is tried again, and imported once it's saved as UTF-8" {
   })
 }
 
+test "a control character beyond ASCII makes a file invalid, wherever it is on a line" {
+  outlines: [(Str, [u8])] = [
+    ("m", "unit A Alge\u{9b}bra\nend\n"),
+    ("n", "unit B Biology\u{85}\nend\n"),
+    ("o", "unit C Civics\n# note \u{80}\nend\n"),
+    ("p", "unit D Design\n  requires A\nend\n"),
+  ]
+  with_college(() => {
+    result = import_at_once("A m\nB n\nC o\nD p\n", outlines)
+    expect read_file("out/accepted.outline") == "end\n"
+    expect result.exit_code == 1
+    expect result.stdout == """
+      withdrawn A: m.outline is invalid (line 1: has a control character)
+      withdrawn B: n.outline is invalid (line 1: has a control character)
+      withdrawn C: o.outline is invalid (line 2: has a control character)
+      withdrawn D: requires A, which is withdrawn because m.outline failed
+
+      """
+  })
+}
+
+test "a catalog with a control character beyond ASCII is refused" {
+  with_college(() => {
+    expect import_at_once("A m\n# Spring\u{9f}\n", [("m", "unit A Algebra\nend\n")])
+      == refusal("catalog: line 2: has a control character")
+  })
+}
+
+// In UTF-8, several of these have a byte from 80 to 9F.
+test "other characters beyond ASCII are imported as they are" {
+  title = "Ångström’s optics – part\u{a0}I…"
+  with_college(() => {
+    expect import_at_once("A m\n", [("m", "\u{feff}unit A {title}\r\nend\r\n")])
+      == CommandResult { stdout: "accepted A\n" }
+    expect read_file("out/accepted.outline") == "unit A {title}\nend\n"
+  })
+}
+
 // Empties math's file and writes it again, as `cp` does, so that a read that's under way sees it.
 fn rewrite_math(contents: Str) {
   main_host().run_function(() => {
@@ -655,7 +693,7 @@ test "an import isn't picked up with another catalog, or from a damaged copy" {
     }
 
     write_file("catalog", listing)
-    write_file("out/received/art.outline", "unit ART1")
+    write_file("out/received/art.outline", each("unit ART1", "unit ART1 Draw\u{9b}ing\nend\n"))
     expect run_import()
       == refusal("out/received/art.outline is damaged: remove it, or name a new folder")
   })
