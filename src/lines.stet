@@ -1,7 +1,9 @@
 // What the catalog and the outline files have in common: lines, comments and unit codes.
+import ./proofs/controls
 
 // A line that says something, without the spaces around it. Lines are numbered from 1.
-pub data Line { number: Int, text: Text }
+pub type Line { pub readonly number: Int, pub readonly text: Text }
+  claim controls.has_no_control_but_tabs(@text)
 
 // What's wrong with a file, in words for the person who wrote it.
 pub data Mistake { line_number: Int, message: Text }
@@ -62,7 +64,7 @@ pub fn split(contents: [u8]) -> List<Line> {
     // Comments are checked too. A part of a file that hasn't been written yet can read as zeros,
     // and a comment that ran into those would hide the lines that belong there.
     proof trim_keeps_zero(bytes)
-    if text.bytes.any(is_control) {
+    if has_control(text) {
       fail Mistake { line_number: number, message: "has a control character" }
     }
 
@@ -87,7 +89,13 @@ proof fn zero_is_in_a_line(text: [u8]) {
   if end < text.size { zero_is_in_a_line(text[end + 1..]) }
 }
 
-fn is_control(byte: u8) -> Bool { (byte < ' ' and byte != '\t') or byte == 0x7f }
+// A tab doesn't count, since it only separates words.
+fn has_control(text: Str) -> Bool {
+  claim result == not controls.has_no_control_but_tabs(text)
+  claim if text.bytes.has(0) { result }
+
+  text.bytes.any(byte => (byte < ' ' and byte != '\t') or byte == 0x7f)
+}
 
 // Fails unless `word`, which is on this line, can be a unit's code.
 pub fn Line.check_code(self, word: Str) {
@@ -104,4 +112,19 @@ test "blank lines and comments are left out, but counted" {
 test "a file has to be text, even in its comments" {
   expect split(['a', '\n', 0xc3]) fails Mistake { line_number: 2, message: "not UTF-8" }
   expect split(['#', 0, 0]) fails Mistake { line_number: 1, message: "has a control character" }
+}
+
+test "every control character is refused wherever it is on a line, and no other character is" {
+  (start, rest) = each(("", "a"), ("a", "a"), ("a", ""), ("#", "a"), ("#", ""))
+  is_at_an_end = start.is_empty() or rest.is_empty()
+  for point in 0..=0x10ffff {
+    char = Char.of(u32(point)) else continue
+    is_white_space = char is '\t' | '\n' or (is_at_an_end and char is '\r' | '\u{c}')
+    contents = "first\n{start}{char}{rest}"
+    if point is 0..=0x1f | 0x7f..=0x9f and not is_white_space {
+      expect split(contents) fails Mistake { line_number: 2, message: "has a control character" }
+    } else {
+      _ = split(contents)
+    }
+  }
 }

@@ -8,8 +8,10 @@
 part proofs/outline
 
 import ./lines { Line, Mistake, Statement, raw_lines, statements }
+import ./proofs/controls
 
-pub data Unit { title: Text, prerequisites: List<Text> }
+pub type Unit { pub readonly title: Text, pub readonly prerequisites: List<Text> }
+  claim controls.has_no_control(@title)
 
 pub data Outline {
   // The units by their codes, in the file's order.
@@ -99,6 +101,8 @@ fn parse_lines(all_lines: [Line]) -> Outline {
       ["unit", code, _, ..] => {
         line.check_code(code)
         if units.has(code) { fail line.mistake("{shortened(code)} is described twice") }
+        proof controls.words_have_no_control(line.text)
+        proof controls.joining_adds_no_control(words[2..])
         units[code] = Unit { title: words[2..].join(" "), prerequisites: [] }
       }
       ["requires", _, ..] => {
