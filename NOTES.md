@@ -1,6 +1,9 @@
 # Notes
 
 ## Open questions about the spec
+- **Is `end` with a control character on the same line an `end` line?** Here it isn't, whether or
+  not the character is ASCII. So a file whose only `end` is followed by U+0085 is refused as half
+  written, and not for its control character.
 - **Does any department overwrite its file in place, as `rsync --inplace` does?** Here a file has to
   be emptied first or renamed into place, as editors and `cp` do. Otherwise its old `end` line can
   make it look whole halfway through, which breaks rule 4: a unit can be accepted with part of its
@@ -25,15 +28,18 @@
 7. The departments' files are never changed.
 8. Every withdrawn unit has a line of its own that names a failed file, which is its own or one that
    it depends on.
+9. No title in `accepted.outline` has a control character.
 
 ## Other rules
 - The first whole, valid version of a file is the one that's imported. Later changes to it are
   ignored, even after an interruption.
 - One mistake in a file, such as a line that can't be parsed or a unit that's described twice, makes
-  the whole file invalid. Only the first mistake is reported, with up to 40 bytes of a code.
+  the whole file invalid. Only the first mistake is reported, with up to 40 bytes of a code. A line
+  that isn't UTF-8 or has a control character comes before any other mistake.
 - A failed file's cause is the one that its last attempt met.
-- Files are UTF-8, and a line can have no ASCII control characters but tabs, apart from white space
-  at its ends. CR LF and a byte-order mark are allowed.
+- Outlines and the catalog are UTF-8, in which CR LF and a byte-order mark are allowed. No line, not
+  even a comment, can have a control character (U+0000 to U+001F, or U+007F to U+009F), apart from
+  tabs, and from carriage returns and form feeds at its ends. A saved copy that has one is damaged.
 - The catalog has no `end` line, so it has to be finished before the worker starts.
 - A unit's code has ASCII letters, digits, `-`, `_` and `.`, and its case matters. A department's
   name has a to z, digits, `-` and `_`. The catalog can't list a unit twice.
