@@ -4,24 +4,14 @@
 - **Is `end` with a control character on the same line an `end` line?** Here it isn't, whether or
   not the character is ASCII. So a file whose only `end` is followed by U+0085 is refused as half
   written, and not for its control character.
-- **Does any department overwrite its file in place, as `rsync --inplace` does?** Here a file has to
-  be emptied first or renamed into place, as editors and `cp` do. Otherwise its old `end` line can
-  make it look whole halfway through, which breaks rule 4: a unit can be accepted with part of its
-  title and without its prerequisites. A checksum on the `end` line would rule that out, but files
-  could no longer be written by hand. Waiting until a file is quiet would only make it rarer.
-- **Should a late file be able to join an import that has finished?** Here it can't. The report is
-  final, and the registrar starts a new import, in a new folder, on the same inbox.
-- **Should the time before an interruption count toward the deadline?** Here it doesn't. Each run
-  waits for the whole deadline, so no department loses its units because the worker was down.
-- **Should a file fail for describing a unit that the catalog doesn't give to its department?** Here
-  only that description is rejected, since the spec wants everything else to go through.
 
 ## Rules that must always hold
 1. No unit is accepted before all of its prerequisites are, so none in a circle ever is.
 2. A failure costs only the units that depend on it. Everything else goes through.
 3. The report has every unit that wasn't accepted, with its causes, in catalog order, whichever file
    finished first.
-4. Nothing is imported from a half-written file.
+4. Nothing is imported from a half-written file, so long as each file is emptied before it's
+   rewritten, or is renamed into place.
 5. A file that's whole and readable by the deadline is imported, and no file keeps the worker
    waiting forever.
 6. Stopping the worker, or a crash, never rejects a unit and never takes back an accepted one.
@@ -46,7 +36,8 @@
 - A unit needs a title, in which runs of spaces become one. It may have several `requires` lines,
   and a prerequisite that's named twice counts once.
 - A description of a unit that isn't the department's own is reported as `ignored`, after the
-  catalog's units, in the departments' order. It can't meet a prerequisite.
+  catalog's units, in the departments' order. It can't meet a prerequisite, and doesn't fail its
+  file.
 - A unit's causes are in the order of its prerequisites. One that depends on a failed file is called
   withdrawn even if it has other causes. Where a prerequisite has several faults behind it, the line
   names the first in catalog order, and failed files come before the rest.
