@@ -40,3 +40,14 @@ test "$(grep -c '^withdrawn W.* because lost0.outline failed$' out/report.txt)" 
 test "$(grep -c '^withdrawn L.* is missing$' out/report.txt)" = 2000
 grep '^[RWL]' catalog | cut -d ' ' -f 1 > expected
 cut -d ' ' -f 2 out/report.txt | tr -d : | cmp - expected
+
+# One unit of the ring now needs a lost one, so each of the others gets a line for that file.
+awk '{ print } $0 == "unit R0 Title" { print "  requires L7" }' inbox/ring.outline > ring
+mv ring inbox/ring.outline
+code=0
+"$PROGRAM" catalog inbox again --deadline 0s > printed || code=$?
+test $code = 1
+
+test "$(grep -c '^withdrawn R.* in a circle$' again/report.txt)" = $n
+test "$(grep -c ': its circle depends on lost7.outline, which failed$' again/report.txt)" = $((n - 1))
+grep -qx 'withdrawn R0: requires L7, which is withdrawn because lost7.outline failed' again/report.txt
