@@ -94,7 +94,6 @@ fn has_control(text: Str) -> Bool {
   claim result == not controls.has_no_control_but_tabs(text)
   claim if text.bytes.has(0) { result }
 
-  proof controls.decoding_keeps_ascii(text, 0)
   for char in text.chars {
     if char != '\t' and char is '\u{0}'..='\u{1f}' | '\u{7f}'..='\u{9f}' { return true }
   }

@@ -61,6 +61,8 @@ pub proof fn cut_file_is_never_misread(whole: [u8], written: [u8]) {
 
   if parse(whole) returns _ and parse(written) returns _ {
     whole_prefix_says_the_same(whole, written)
+
+    // The outline is made from these lines alone.
     prove identical(lines.split(written), lines.split(whole))
   }
 }

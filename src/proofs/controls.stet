@@ -30,15 +30,10 @@ pub proof fn joining_adds_no_control(words: [List<u8>]) {
   require every word in words { has_no_control(word) }
   claim has_no_control(words.join(" "))
 
-  if words.size > 1 {
-    earlier = words[..words.size - 1]
-    joining_adds_no_control(earlier)
-    utf8_chars_join(earlier.join(" "), " ")
-    utf8_chars_join(earlier.join(" ") + " ", words[words.size - 1])
-  }
+  if words.size > 1 { joining_adds_no_control(words[..words.size - 1]) }
 }
 
-pub proof fn decoding_keeps_ascii(text: [u8], byte: u8) {
+proof fn decoding_keeps_ascii(text: [u8], byte: u8) {
   require is_utf8(text), byte < 0x80
   decreases text.size
   claim text.has(byte) == utf8_chars(text).has(byte)
