@@ -1,15 +1,14 @@
 # Notes
 
 ## Open questions about the spec
-- **Is `end` with a control character on the same line an `end` line?** Here it isn't, whether or
-  not the character is ASCII. So a file whose only `end` is followed by U+0085 is refused as half
-  written, and not for its control character.
+None.
 
 ## Rules that must always hold
-1. No unit is accepted before all of its prerequisites are, so none in a circle ever is.
+1. A unit is accepted exactly when its own department describes it, its plain prerequisites are
+   accepted, and an option of each choice is, all before it. So none in a circle with no way out
+   ever is.
 2. A failure costs only the units that depend on it. Everything else goes through.
-3. The report has every unit that wasn't accepted, with its causes, in catalog order, whichever file
-   finished first.
+3. The report has every unit that wasn't accepted, with its causes, in catalog order.
 4. Nothing is imported from a half-written file, so long as each file is emptied before it's
    rewritten, or is renamed into place.
 5. A file that's whole and readable by the deadline is imported, and no file keeps the worker
@@ -19,6 +18,10 @@
 8. Every withdrawn unit has a line of its own that names a failed file, which is its own or one that
    it depends on.
 9. No title in `accepted.outline` has a control character.
+10. `accepted.outline` names only accepted units, and never drops a choice. Every option that it
+    drops is in the report.
+11. The report and `accepted.outline` are the same whichever file finished first, and whether or not
+    the run was interrupted.
 
 ## Other rules
 - The first whole, valid version of a file is the one that's imported. Later changes to it are
@@ -30,22 +33,41 @@
 - Outlines and the catalog are UTF-8, in which CR LF and a byte-order mark are allowed. No line, not
   even a comment, can have a control character (U+0000 to U+001F, or U+007F to U+009F), apart from
   tabs, and from carriage returns and form feeds at its ends. A saved copy that has one is damaged.
+- `end` with a control character on the same line isn't an `end` line. A file with no other is half
+  written.
 - The catalog has no `end` line, so it has to be finished before the worker starts.
 - A unit's code has ASCII letters, digits, `-`, `_` and `.`, and its case matters. A department's
   name has a to z, digits, `-` and `_`. The catalog can't list a unit twice.
 - A unit needs a title, in which runs of spaces become one. It may have several `requires` lines,
-  and a prerequisite that's named twice counts once.
+  and a prerequisite that's named twice counts once. So does an option that's named twice in a
+  choice, and `B or B` is plain B.
+- A `requires` line with the word `or`, in lower case, is a choice, and has to be exactly `requires
+  CODE or CODE...`. That mistake comes before a bad code on the line, but after having no unit.
+- `or` can't be a unit's code, in the catalog or in an outline, though a title may have the word. An
+  earlier import that used it as a code is read by today's rules, so it may be refused.
+- A unit is accepted and printed as soon as its choices are met, without waiting for other options.
+  An option is only lost when the import finishes.
+- `accepted.outline` has a unit's plain prerequisites on one line, and then a line for each choice,
+  in the file's order. That has the options that were accepted by the end, in their order, which can
+  include the unit itself. Lines aren't merged, even if they're the same or have one option left.
 - A description of a unit that isn't the department's own is reported as `ignored`, after the
-  catalog's units, in the departments' order. It can't meet a prerequisite, and doesn't fail its
-  file.
-- A unit's causes are in the order of its prerequisites. One that depends on a failed file is called
-  withdrawn even if it has other causes. Where a prerequisite has several faults behind it, the line
-  names the first in catalog order, and failed files come before the rest.
+  catalog's units, in the departments' order. It can't meet a prerequisite or a choice, and doesn't
+  fail its file.
+- A unit depends on its plain prerequisites and on every option of its unmet choices. A met choice
+  plays no part in finding circles, tracing a fault, or telling withdrawn from rejected.
+- A unit that wasn't accepted gets its plain prerequisites' lines, in order. Then each unmet choice
+  gets `requires B or C, and none was accepted`, and an `option` line for each option. One that's the
+  unit itself `leads back to it in a circle`. No unit gets the same line twice: the first stays.
+- An accepted unit gets a `narrowed` line for each option that it lost, once, in the file's order.
+  These take the unit's place in catalog order, among the rejections, and make the exit status 1.
+- A unit that wasn't accepted and depends on a failed file is called withdrawn even if it has other
+  causes. Where a prerequisite or an option has several faults behind it, the line names the first in
+  catalog order, and failed files come before the rest.
 - If none of a withdrawn unit's other lines names a failed file, one last line says `its circle
   depends on FILE, which failed`. Of the failed files' units that it depends on, directly or through
   a chain, that's the file of the first in catalog order.
-- Each run prints every accepted unit after its prerequisites, including those of earlier runs. The
-  order is otherwise that in which the files finished.
+- Each run prints every accepted unit after its plain prerequisites and an option of each choice,
+  including those of earlier runs. The order is otherwise that in which the files finished.
 - A link, a pipe, a folder, or a file over 1/512 of the worker's memory is unreadable. That's 2 MB
   for each GB that the machine, its container or `STET_MEMORY` gives it. The valid outlines also have
   to fit in memory together.
