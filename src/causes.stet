@@ -5,22 +5,26 @@ import ./term { Problem, Term }
 pub type Cause =
   | file_failed(department: Text, Problem)
   | not_described(department: Text)
-  | unknown_prerequisite(Text)
-  // The prerequisite leads back to the unit, or is the unit itself.
-  | circle(prerequisite: Text)
-  // The prerequisite belongs to that department, or depends on a unit that does.
-  | withdrawn_prerequisite(Text, department: Text)
-  // The fault is the origin's, which is the prerequisite or a unit that it depends on.
-  | rejected_prerequisite(Text, origin: Text)
+  | prerequisite(Text, Fate)
   // Another unit in its circle depends on one of that department's.
   | withdrawn_circle(department: Text)
+
+// What became of a unit that another one requires, if it wasn't accepted.
+pub type Fate =
+  | unknown
+  // It leads back to the unit that requires it, or is that unit.
+  | circle
+  // It belongs to that department, or depends on a unit that does.
+  | withdrawn(department: Text)
+  // The fault is the origin's, which is this unit or one that it depends on.
+  | rejected(origin: Text)
 
 // Whether a unit that has this cause is withdrawn, whatever others it has.
 pub fn Cause.withdraws(self) -> Bool {
   match self {
-    :file_failed(_, _) | :withdrawn_prerequisite(_, _) | :withdrawn_circle(_) => true
-    :not_described(_) | :unknown_prerequisite(_) | :circle(_) | :rejected_prerequisite(_, _) =>
-      false
+    :file_failed(_, _) | :withdrawn_circle(_) => true
+    :prerequisite(_, fate) => fate is :withdrawn(_)
+    :not_described(_) => false
   }
 }
 
@@ -35,18 +39,23 @@ pub spec fn Cause.is_borne_out(self, settled: Term, code: Str) -> Bool {
     :not_described(department) => owners.get(code) == department
       and settled.deliveries.get(department) is some(:received(described))
       and not described.units.has(code)
-    :unknown_prerequisite(other) => is_held_by(settled, code, other) and not owners.has(other)
-    :circle(other) | :rejected_prerequisite(other, _) =>
-      is_held_by(settled, code, other) and owners.has(other)
-    :withdrawn_prerequisite(other, department) =>
-      is_held_by(settled, code, other) and settled.deliveries.get(department) is some(:failed(_))
+    :prerequisite(other, fate) =>
+      is_held_by(settled, code, other) and fate.is_borne_out(settled, other)
     :withdrawn_circle(department) => settled.deliveries.get(department) is some(:failed(_))
+  }
+}
+
+spec fn Fate.is_borne_out(self, settled: Term, code: Str) -> Bool {
+  match self {
+    :unknown => not settled.catalog.owners.has(code)
+    :circle | :rejected(_) => settled.catalog.owners.has(code)
+    :withdrawn(department) => settled.deliveries.get(department) is some(:failed(_))
   }
 }
 
 // Whether the cause tells the registrar of a file that did fail.
 pub spec fn Cause.names_failed_file(self, settled: Term) -> Bool {
-  self is :file_failed(owner, _) | :withdrawn_prerequisite(_, owner) | :withdrawn_circle(owner)
+  self is :file_failed(owner, _) | :prerequisite(_, :withdrawn(owner)) | :withdrawn_circle(owner)
     and settled.deliveries.get(owner) is some(:failed(_))
 }
 
@@ -126,7 +135,7 @@ pub fn Analysis.causes(self, settled: Term, code: Str) -> List<Cause> {
 
   direct = offer.prerequisites
     .filter(other => not settled.admissions.is_accepted(other))
-    .map(other => @cause_from(settled, code, other))
+    .map(other => Cause.prerequisite(other, @fate(settled, code, other)))
   if direct.is_empty() or direct.any(cause => cause.withdraws()) { return direct }
 
   // Any failed file that it depends on is then behind a prerequisite in its circle.
@@ -135,17 +144,10 @@ pub fn Analysis.causes(self, settled: Term, code: Str) -> List<Cause> {
   direct + [:withdrawn_circle(settled.catalog.owners[origin])]
 }
 
-fn Analysis.cause_from(self, settled: Term, code: Str, prerequisite: Str) -> Cause {
+fn Analysis.fate(self, settled: Term, code: Str, required: Str) -> Fate {
   owners = settled.catalog.owners
-  node = owners.position(prerequisite) else return :unknown_prerequisite(prerequisite)
-  if @circles.labels[node] == @circles.labels[node_of(settled, code)] {
-    return :circle(prerequisite)
-  }
-
-  origin = @origin(settled, prerequisite)
-  if has_failed_file(settled, origin) {
-    :withdrawn_prerequisite(prerequisite, owners[origin])
-  } else {
-    :rejected_prerequisite(prerequisite, origin)
-  }
+  node = owners.position(required) else return :unknown
+  if @circles.labels[node] == @circles.labels[node_of(settled, code)] { return :circle }
+  origin = @origin(settled, required)
+  if has_failed_file(settled, origin) { :withdrawn(owners[origin]) } else { :rejected(origin) }
 }

@@ -20,8 +20,8 @@ fn is_withdrawn(settled: Term, code: Str) -> Bool {
 test "a failed file is blamed all along a chain" {
   settled = settled_term("unit A a\nrequires B C\nunit B b\nrequires LOST\nunit C c")
   expect causes_of(settled, "LOST") == [:file_failed("lost", :missing)]
-  expect causes_of(settled, "B") == [:withdrawn_prerequisite("LOST", "lost")]
-  expect causes_of(settled, "A") == [:withdrawn_prerequisite("B", "lost")]
+  expect causes_of(settled, "B") == [:prerequisite("LOST", :withdrawn("lost"))]
+  expect causes_of(settled, "A") == [:prerequisite("B", :withdrawn("lost"))]
   expect causes_of(settled, "C").is_empty()
   expect is_withdrawn(settled, each("A", "B", "LOST"))
 }
@@ -30,27 +30,27 @@ test "a unit that only depends on a circle isn't said to be in it" {
   settled = settled_term(
     "unit A a\nrequires B\nunit B b\nrequires C\nunit C c\nrequires B\nunit D d\nrequires D"
   )
-  expect causes_of(settled, "A") == [:rejected_prerequisite("B", "B")]
-  expect causes_of(settled, "B") == [:circle("C")]
-  expect causes_of(settled, "C") == [:circle("B")]
-  expect causes_of(settled, "D") == [:circle("D")]
+  expect causes_of(settled, "A") == [:prerequisite("B", :rejected("B"))]
+  expect causes_of(settled, "B") == [:prerequisite("C", :circle)]
+  expect causes_of(settled, "C") == [:prerequisite("B", :circle)]
+  expect causes_of(settled, "D") == [:prerequisite("D", :circle)]
   expect not is_withdrawn(settled, each("A", "B", "C", "D"))
 }
 
 test "a unit that's left out or unknown is blamed all along a chain" {
   settled = settled_term("unit A a\nrequires B\nunit B b\nrequires C\nunit C c\nrequires X")
-  expect causes_of(settled, "A") == [:rejected_prerequisite("B", "C")]
-  expect causes_of(settled, "C") == [:unknown_prerequisite("X")]
+  expect causes_of(settled, "A") == [:prerequisite("B", :rejected("C"))]
+  expect causes_of(settled, "C") == [:prerequisite("X", :unknown)]
   expect causes_of(settled, "D") == [:not_described("kept")]
 }
 
 test "a unit with several causes gets them all" {
   settled = settled_term("unit A a\nrequires X A B LOST C\nunit B b")
   expect causes_of(settled, "A") == [
-    :unknown_prerequisite("X"),
-    :circle("A"),
-    :withdrawn_prerequisite("LOST", "lost"),
-    :rejected_prerequisite("C", "C"),
+    :prerequisite("X", :unknown),
+    :prerequisite("A", :circle),
+    :prerequisite("LOST", :withdrawn("lost")),
+    :prerequisite("C", :rejected("C")),
   ]
   expect is_withdrawn(settled, "A")
 }
@@ -64,5 +64,5 @@ test "of several faults behind a prerequisite, the catalog's first lost unit is 
   _ = settled.record("art", :failed(:missing))
   _ = settled.record("zoology", :failed(:missing))
   _ = settled.record("kept", :received(outline.parse(kept)))
-  expect causes_of(settled, "A") == [:withdrawn_prerequisite("B", "zoology")]
+  expect causes_of(settled, "A") == [:prerequisite("B", :withdrawn("zoology"))]
 }

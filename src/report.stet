@@ -1,6 +1,6 @@
 // The rejection report.
 import ./catalog
-import ./causes { Analysis, Cause }
+import ./causes { Analysis, Cause, Fate }
 import ./term { Term }
 
 pub data Rejection { code: Text, is_withdrawn: Bool, causes: List<Cause> }
@@ -76,16 +76,19 @@ fn describe(cause: Cause, code: Str) -> Text {
   match cause {
     :file_failed(department, problem) => problem.describe(department)
     :not_described(department) => "{catalog.file_name(department)} doesn't describe it"
-    :unknown_prerequisite(other) => "requires {other}, which isn't in the catalog"
-    :circle(other) if other == code => "requires itself"
-    :circle(other) => "requires {other}, which leads back to it in a circle"
-    :withdrawn_prerequisite(other, department) =>
-      "requires {other}, which is withdrawn because {catalog.file_name(department)} failed"
-    :rejected_prerequisite(other, origin) if origin == other =>
-      "requires {other}, which is rejected"
-    :rejected_prerequisite(other, origin) =>
-      "requires {other}, which is rejected because of {origin}"
+    :prerequisite(other, :circle) if other == code => "requires itself"
+    :prerequisite(other, fate) => "requires {other}, which {describe_fate(fate, other)}"
     :withdrawn_circle(department) =>
       "its circle depends on {catalog.file_name(department)}, which failed"
+  }
+}
+
+fn describe_fate(fate: Fate, code: Str) -> Text {
+  match fate {
+    :unknown => "isn't in the catalog"
+    :circle => "leads back to it in a circle"
+    :withdrawn(department) => "is withdrawn because {catalog.file_name(department)} failed"
+    :rejected(origin) if origin == code => "is rejected"
+    :rejected(origin) => "is rejected because of {origin}"
   }
 }

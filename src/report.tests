@@ -113,10 +113,11 @@ fn College.causes(self, unit: Int) -> List<Cause> {
   department = "d{@units[unit].department}"
   if @problem(unit) is some(problem) { return [:file_failed(department, problem)] }
   if not @is_heard_of(unit) { return [:not_described(department)] }
-  var found =
-    @needs(unit).filter(other => not @goes_through(other)).map(other => @cause_from(unit, other))
+  var found = @needs(unit)
+    .filter(other => not @goes_through(other))
+    .map(other => Cause.prerequisite("U{other}", @fate(unit, other)))
   if @chain(unit).filter(other => @is_lost(other)).min() is some(first_lost) {
-    if not found.any(cause => cause is :withdrawn_prerequisite(_, _)) {
+    if not found.any(cause => cause is :prerequisite(_, :withdrawn(_))) {
       found.push(:withdrawn_circle("d{@units[first_lost].department}"))
     }
   }
@@ -124,15 +125,15 @@ fn College.causes(self, unit: Int) -> List<Cause> {
   found
 }
 
-fn College.cause_from(self, unit: Int, needed: Int) -> Cause {
-  if needed == @units.size { return :unknown_prerequisite("U{needed}") }
-  if @chain(needed).has(unit) { return :circle("U{needed}") }
+fn College.fate(self, unit: Int, needed: Int) -> Fate {
+  if needed == @units.size { return :unknown }
+  if @chain(needed).has(unit) { return :circle }
   if @chain(needed).filter(other => @is_lost(other)).min() is some(first_lost) {
-    return :withdrawn_prerequisite("U{needed}", "d{@units[first_lost].department}")
+    return :withdrawn("d{@units[first_lost].department}")
   }
 
   origin = @chain(needed).filter(other => @is_at_fault(other)).min() else panic("it was rejected")
-  :rejected_prerequisite("U{needed}", "U{origin}")
+  :rejected("U{origin}")
 }
 
 fn College.rejections(self) -> List<Rejection> {
