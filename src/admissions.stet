@@ -1,66 +1,71 @@
-// Holds each unit until all of its prerequisites have been accepted.
+// Holds each unit until its prerequisites have been accepted, and an option of each of its choices.
 //
-// A held unit waits for one prerequisite at a time, and is only looked at again when that one is
-// accepted. So the work grows with the number of prerequisites, in whatever order the units come.
+// A held unit waits for one requirement at a time, and is only looked at again when that one is
+// met. So the work grows with the number of prerequisites and options, in whatever order the units
+// come.
+import ./requirements { Requirements }
 
-// A unit that has been offered. Its first `met` prerequisites are known to be accepted.
-pub data Offer { prerequisites: List<Text>, met: Size = 0 }
+// A unit that has been offered. Its first `met` requirements are known to be met.
+pub data Offer { requirements: Requirements, met: Size = 0 }
+
+// The units that are in line for another, each with the number of the requirement that it would
+// meet.
+type WaitingLine = Map<Text, Size>
 
 pub type Admissions {
   pub readonly offers: Map<Text, Offer> = Map(),
   // The accepted units, each with the number that were accepted before it.
   pub readonly turns: Map<Text, Int> = Map(),
-  // The held units, by the prerequisite that they're waiting for.
-  waiting: Map<Text, Set<Text>> = Map(),
+  // The lines, by the unit that they're waiting for. A unit that's held by a choice joins every
+  // option's line, and is left in the others when one is accepted.
+  waiting: Map<Text, WaitingLine> = Map(),
 }
-  // A unit is only accepted after all of its prerequisites.
-  claim follows_prerequisites(@offers, @turns)
+  // A unit is only accepted after all of its prerequisites, and an option of each choice.
+  claim follows_requirements(@offers, @turns)
 
-  // A unit is only held while one of its prerequisites hasn't been accepted.
-  claim every code, offer in @offers {
-    @turns.has(code) or any other in offer.prerequisites { not @turns.has(other) }
-  }
+  // A unit is only held while a prerequisite, or every option of a choice, hasn't been accepted.
+  claim every code, offer in @offers { @turns.has(code) or not offer.requirements.are_met(@turns) }
 
   // These say that the lines of waiting units are kept correctly.
-  claim every code, _ in @offers { @turns.has(code) or is_waiting(@offers, @waiting, code) }
-  claim waits_are_needed(@offers, @turns, @waiting)
+  claim every code, offer in @offers {
+    @turns.has(code) or is_waiting(offer, @turns, @waiting, code)
+  }
+  claim only_offers_wait(@offers, @waiting)
   claim met_are_accepted(@offers, @turns)
 
-spec fn follows_prerequisites(offers: Map<Text, Offer>, turns: Map<Text, Int>) -> Bool {
+spec fn follows_requirements(offers: Map<Text, Offer>, turns: Map<Text, Int>) -> Bool {
   every code, turn in turns {
     0 <= turn < turns.size
       and offers.has(code)
-      and every other in offers[code].prerequisites { turns.has(other) and turns[other] < turn }
+      and offers[code].requirements.are_met_before(turns, turn)
   }
 }
 
 spec fn met_are_accepted(offers: Map<Text, Offer>, turns: Map<Text, Int>) -> Bool {
-  every _, offer in offers {
-    offer.met <= offer.prerequisites.size
-      and every i in 0..offer.met { turns.has(offer.prerequisites[i]) }
+  every _, offer in offers { offer.has_met_so_far(turns) }
+}
+
+spec fn Offer.has_met_so_far(self, turns: Map<Text, Int>) -> Bool {
+  @met <= @requirements.count() and every number in 0..@met {
+    any option in @requirements.options(number) { turns.has(option) }
   }
 }
 
-// Whether the unit is in line for its next prerequisite.
-spec fn is_waiting(offers: Map<Text, Offer>, waiting: Map<Text, Set<Text>>, code: Str) -> Bool {
-  offers.get(code) is some(offer)
-    and offer.prerequisites.get(offer.met) is some(next)
-    and waiting.has(next)
-    and waiting[next].has(code)
+// Whether the unit is in line for all that could meet its next requirement, and none is accepted.
+spec fn is_waiting(
+  offer: Offer,
+  turns: Map<Text, Int>,
+  waiting: Map<Text, WaitingLine>,
+  code: Str,
+) -> Bool {
+  offer.met < offer.requirements.count() and every option in offer.requirements.options(offer.met) {
+    not turns.has(option) and waiting.has(option) and waiting[option].get(code) == offer.met
+  }
 }
 
-// Whoever is in line for a prerequisite needs it next, and neither has been accepted.
-spec fn waits_are_needed(
-  offers: Map<Text, Offer>,
-  turns: Map<Text, Int>,
-  waiting: Map<Text, Set<Text>>,
-) -> Bool {
-  every prerequisite, held in waiting {
-    not turns.has(prerequisite) and every code in held {
-      not turns.has(code)
-        and offers.get(code) is some(offer)
-        and offer.prerequisites.get(offer.met) == prerequisite
-    }
+spec fn only_offers_wait(offers: Map<Text, Offer>, waiting: Map<Text, WaitingLine>) -> Bool {
+  every _, line in waiting {
+    every code, _ in line { offers.has(code) }
   }
 }
 
@@ -76,49 +81,46 @@ pub fn Admissions.new() -> Admissions { Admissions {} }
 
 pub fn Admissions.is_accepted(self, code: Str) -> Bool { @turns.has(code) }
 
-// Offers a unit, and returns the units that this lets through, each after its prerequisites.
-pub fn Admissions.offer(edit self, code: Str, prerequisites: [Text]) -> List<Text> {
+// Offers a unit, and returns the units that this lets through, each after its requirements are met.
+pub fn Admissions.offer(edit self, code: Str, needs: Requirements) -> List<Text> {
   require not @offers.has(code)
 
   // The offer is recorded, and no other changes.
-  claim @offers.get(code)?.prerequisites == prerequisites
+  claim @offers.get(code)?.requirements == needs
   claim every other: Text {
-    other == code or @offers.get(other)?.prerequisites == (old @offers).get(other)?.prerequisites
+    other == code or @offers.get(other)?.requirements == (old @offers).get(other)?.requirements
   }
 
   // No accepted unit is taken back, and the result is the new ones in their order.
   claim adds_turns(old @turns, result, @turns)
 
-  @offers[code] = Offer { prerequisites }
+  @offers[code] = Offer { requirements: needs }
   var accepted = List<Text>(), to_check = Set<Text>()
   to_check.add(code)
   while not to_check.is_empty() {
-    invariant follows_prerequisites(@offers, @turns)
+    invariant follows_requirements(@offers, @turns)
     invariant met_are_accepted(@offers, @turns)
-    invariant waits_are_needed(@offers, @turns, @waiting)
-    invariant every other, _ in @offers {
-      @turns.has(other) or to_check.has(other) or is_waiting(@offers, @waiting, other)
+    invariant only_offers_wait(@offers, @waiting)
+    invariant every other, offer in @offers {
+      @turns.has(other) or to_check.has(other) or is_waiting(offer, @turns, @waiting, other)
     }
 
-    invariant every other in to_check {
-      @offers.has(other) and not @turns.has(other) and not is_waiting(@offers, @waiting, other)
-    }
-
-    invariant @offers.get(code)?.prerequisites == prerequisites
+    invariant every other in to_check { @offers.has(other) and not @turns.has(other) }
+    invariant @offers.get(code)?.requirements == needs
     invariant every other: Text {
-      other == code or @offers.get(other)?.prerequisites == (old @offers).get(other)?.prerequisites
+      other == code or @offers.get(other)?.requirements == (old @offers).get(other)?.requirements
     }
 
     invariant adds_turns(old @turns, accepted, @turns)
 
     next = copy to_check.key_at(to_check.size - 1)
     to_check.swap_remove(next)
-    if @offers[next].next_unmet(@turns) is some(prerequisite) {
-      @waiting.get_or_insert(prerequisite, Set()).add(next)
+    if @offers[next].next_unmet(@turns) is some(number) {
+      join_lines(edit @waiting, @offers[next].requirements.options(number), next, number)
     } else {
       turn = @turns.size
       @turns[next] = turn
-      if @waiting.swap_remove(next) is some(released) { to_check.add_all(released) }
+      if @waiting.swap_remove(next) is some(line) { release(edit to_check, line, @offers, @turns) }
       accepted.push(next)
     }
   }
@@ -126,18 +128,35 @@ pub fn Admissions.offer(edit self, code: Str, prerequisites: [Text]) -> List<Tex
   accepted
 }
 
-// Moves past the prerequisites that have been accepted, and returns the first that hasn't.
-fn Offer.next_unmet(edit self, turns: Map<Text, Int>) -> Text? {
-  proved require @met <= @prerequisites.size
-  proved require every i in 0..@met { turns.has(@prerequisites[i]) }
+fn join_lines(edit waiting: Map<Text, WaitingLine>, options: [Text], code: Str, number: Size) {
+  for option in options { waiting.get_or_insert(option, Map()).put(code, number) }
+}
 
-  claim @prerequisites == old @prerequisites and @met <= @prerequisites.size
-  claim every i in 0..@met { turns.has(@prerequisites[i]) }
-  claim result == @prerequisites.get(@met)
-  claim if result is some(code) { not turns.has(code) }
+// A unit whose choice was met by another option has moved on, and is passed over. To look at it
+// again could mean going through a long choice once for each of those options.
+fn release(
+  edit to_check: Set<Text>,
+  line: WaitingLine,
+  offers: Map<Text, Offer>,
+  turns: Map<Text, Int>,
+) {
+  for code, number in line {
+    if offers[code].met == number and not turns.has(code) { to_check.add(code) }
+  }
+}
 
-  while @met < @prerequisites.size {
-    if not turns.has(@prerequisites[@met]) { return @prerequisites[@met] }
+// Moves past the requirements that are met, and returns the number of the first that isn't.
+fn Offer.next_unmet(edit self, turns: Map<Text, Int>) -> Size? {
+  proved require @has_met_so_far(turns)
+
+  claim @requirements == old @requirements and @has_met_so_far(turns)
+  claim result == if @met < @requirements.count() { @met } else { none }
+  claim if result is some(number) {
+    every option in @requirements.options(number) { not turns.has(option) }
+  }
+
+  while @met < @requirements.count() {
+    if not @requirements.options(@met).any(option => turns.has(option)) { return @met }
     @met += 1
   }
 
@@ -154,7 +173,7 @@ pub proof fn order_is_ignored(some_units: Admissions, more_units: Admissions) {
 }
 
 pub spec fn has_every_offer(whole: Admissions, part: Admissions) -> Bool {
-  every code, offer in part.offers { whole.offers.get(code)?.prerequisites == offer.prerequisites }
+  every code, offer in part.offers { whole.offers.get(code)?.requirements == offer.requirements }
 }
 
 proof fn first_turns_are_kept(some_units: Admissions, more_units: Admissions, count: Int) {

@@ -61,7 +61,7 @@ pub spec fn Cause.names_failed_file(self, settled: Term) -> Bool {
 
 spec fn is_held_by(settled: Term, code: Str, prerequisite: Str) -> Bool {
   settled.admissions.offers.get(code) is some(offer)
-    and offer.prerequisites.has(prerequisite)
+    and offer.requirements.prerequisites.has(prerequisite)
     and not settled.admissions.turns.has(prerequisite)
 }
 
@@ -77,7 +77,7 @@ pub fn Analysis.new(settled: Term) -> Analysis {
   owners = settled.catalog.owners
   needs = Graph.filled_by(owners.size, (edges, node) => {
     if settled.admissions.offers.get(owners.key_at(node)) is some(offer) {
-      edges.add_all(offer.prerequisites.filter_map(code => owners.position(code)))
+      edges.add_all(offer.requirements.prerequisites.filter_map(code => owners.position(code)))
     }
   })
 
@@ -107,7 +107,7 @@ fn has_failed_file(settled: Term, code: Str) -> Bool {
 // Whether the unit was described, and all of its prerequisites are in the catalog.
 fn is_fully_known(settled: Term, code: Str) -> Bool {
   offer = settled.admissions.offers.get(code) else return false
-  offer.prerequisites.all(other => settled.catalog.owners.has(other))
+  offer.requirements.prerequisites.all(other => settled.catalog.owners.has(other))
 }
 
 fn Analysis.origin(self, settled: Term, code: Str) -> Text {
@@ -133,7 +133,7 @@ pub fn Analysis.causes(self, settled: Term, code: Str) -> List<Cause> {
     }
   }
 
-  direct = offer.prerequisites
+  direct = offer.requirements.prerequisites
     .filter(other => not settled.admissions.is_accepted(other))
     .map(other => Cause.prerequisite(other, @fate(settled, code, other)))
   if direct.is_empty() or direct.any(cause => cause.withdraws()) { return direct }

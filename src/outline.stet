@@ -9,8 +9,9 @@ part proofs/outline
 
 import ./lines { Line, Mistake, Statement, raw_lines, statements }
 import ./proofs/controls
+import ./requirements { Requirements }
 
-pub type Unit { pub readonly title: Text, pub readonly prerequisites: List<Text> }
+pub type Unit { pub readonly title: Text, pub requirements: Requirements }
   claim controls.has_no_control(@title)
 
 pub data Outline {
@@ -105,14 +106,14 @@ fn parse_lines(all_lines: [Line]) -> Outline {
         if units.has(code) { fail line.mistake("{shortened(code)} is described twice") }
         proof controls.words_have_no_control(line.text)
         proof controls.joining_adds_no_control(words[2..])
-        units[code] = Unit { title: words[2..].join(" "), prerequisites: [] }
+        units[code] = Unit { title: words[2..].join(" "), requirements: Requirements {} }
       }
       ["requires", _, ..] => {
         if units.is_empty() { fail line.mistake("'requires' has to follow a unit") }
         edit unit = units.value_at(units.size - 1)
         for code in words[1..] {
           line.check_code(code)
-          unit.prerequisites.push(code)
+          unit.requirements.prerequisites.push(code)
         }
       }
       ["end"] => has_ended = true
@@ -121,7 +122,10 @@ fn parse_lines(all_lines: [Line]) -> Outline {
   }
 
   // Naming a prerequisite twice is the same as naming it once.
-  for _, edit unit in units { unit.prerequisites = Set.of(unit.prerequisites).keys() }
+  for _, edit unit in units {
+    unit.requirements.prerequisites = Set.of(unit.requirements.prerequisites).keys()
+  }
+
   Outline { units }
 }
 
@@ -137,7 +141,8 @@ pub fn Outline.format(self) -> Text {
   var text = ""
   for code, unit in @units {
     text.add("unit {code} {unit.title}\n")
-    if not unit.prerequisites.is_empty() { text.add("  requires {unit.prerequisites.join(" ")}\n") }
+    prerequisites = unit.requirements.prerequisites
+    if not prerequisites.is_empty() { text.add("  requires {prerequisites.join(" ")}\n") }
   }
 
   text + "end\n"

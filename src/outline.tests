@@ -18,8 +18,14 @@ fn mistake_in(text: Str) -> Text {
 
 test "an outline has its units' titles, and each prerequisite once" {
   expect parse(sample).units.into_list() == [
-    ("MATH101", Unit { title: "Calculus à la carte", prerequisites: [] }),
-    ("MATH201", Unit { title: "The end", prerequisites: ["MATH101", "end", "CS101"] }),
+    ("MATH101", Unit { title: "Calculus à la carte", requirements: Requirements {} }),
+    (
+      "MATH201",
+      Unit {
+        title: "The end",
+        requirements: Requirements { prerequisites: ["MATH101", "end", "CS101"] },
+      },
+    ),
   ]
 }
 
@@ -69,7 +75,9 @@ test "an outline reads back, and no shorter part of it does" (units: List<(Word,
   for (code, prerequisites) in units {
     outline.units[code.name] = Unit {
       title: code.name,
-      prerequisites: Set.of(prerequisites.map(word => copy word.name)).keys(),
+      requirements: Requirements {
+        prerequisites: Set.of(prerequisites.map(word => copy word.name)).keys(),
+      },
     }
   }
 

@@ -26,10 +26,10 @@ pub type Term {
   pub readonly admissions: Admissions = Admissions.new(),
 }
   // The units on offer are those of the catalog that their own department's file describes, with
-  // the prerequisites that it gives them.
+  // the requirements that it gives them.
   claim every code: Text {
-    @admissions.offers.get(code)?.prerequisites
-      == own_description(@catalog, @deliveries, code)?.prerequisites
+    @admissions.offers.get(code)?.requirements
+      == own_description(@catalog, @deliveries, code)?.requirements
   }
 
 // What the unit's own department has said of it, if anything.
@@ -42,7 +42,7 @@ spec fn own_description(units: Catalog, deliveries: Map<Text, Delivery>, code: S
 pub fn Term.new(units: Catalog) -> Term { Term { catalog: units } }
 
 // Records a department's delivery, and returns the units that it lets through, each after its
-// prerequisites.
+// requirements are met.
 pub fn Term.record(edit self, department: Str, take delivery: Delivery) -> List<Text> {
   require not @deliveries.has(department)
 
@@ -62,11 +62,21 @@ pub fn Term.record(edit self, department: Str, take delivery: Delivery) -> List<
 
   claim every i, code in result { not result[..i].has(code) }
 
-  // Each of a unit's prerequisites comes before it, here or in an earlier result.
+  // Each of a unit's prerequisites comes before it, here or in an earlier result, and so does an
+  // option of each choice.
   claim every i, code in result {
     own_description(@catalog, @deliveries, code) is some(unit)
-      and every other in unit.prerequisites {
+      and every other in unit.requirements.prerequisites {
         (old @admissions.turns).has(other) or result[..i].has(other)
+      }
+  }
+
+  claim every i, code in result {
+    own_description(@catalog, @deliveries, code) is some(unit)
+      and every choice in unit.requirements.choices {
+        any option in choice {
+          (old @admissions.turns).has(option) or result[..i].has(option)
+        }
       }
   }
 
@@ -89,11 +99,11 @@ fn offer_own_units(
   proved require every code, _ in pool.offers { units.owners.get(code) != department }
 
   claim every code: Text {
-    pool.offers.get(code)?.prerequisites
+    pool.offers.get(code)?.requirements
       == if units.owners.get(code) == department {
-        described.units.get(code)?.prerequisites
+        described.units.get(code)?.requirements
       } else {
-        (old pool).offers.get(code)?.prerequisites
+        (old pool).offers.get(code)?.requirements
       }
   }
 
@@ -103,19 +113,17 @@ fn offer_own_units(
   for code, unit in described.units {
     invariant every other: Text {
       is_done = units.owners.get(other) == department and not _rest.has(other)
-      pool.offers.get(other)?.prerequisites
+      pool.offers.get(other)?.requirements
         == if is_done {
-          described.units.get(other)?.prerequisites
+          described.units.get(other)?.requirements
         } else {
-          (old pool).offers.get(other)?.prerequisites
+          (old pool).offers.get(other)?.requirements
         }
     }
 
     invariant adds_turns((old pool).turns, accepted, pool.turns)
 
-    if units.owners.get(code) == department {
-      accepted.append(pool.offer(code, unit.prerequisites))
-    }
+    if units.owners.get(code) == department { accepted.append(pool.offer(code, unit.requirements)) }
   }
 
   accepted
@@ -135,7 +143,7 @@ pub fn Term.accepted(self) -> Outline {
 
   // No student is sent to a prerequisite that isn't there.
   claim every _, unit in result.units {
-    every other in unit.prerequisites { result.units.has(other) }
+    every other in unit.requirements.prerequisites { result.units.has(other) }
   }
 
   var units = Map<Text, Unit>()

@@ -1,0 +1,37 @@
+// What a student has to take before a unit.
+
+pub data Requirements {
+  // All of these are needed.
+  prerequisites: List<Text> = [],
+  // One option of each of these is needed.
+  choices: List<List<Text>> = [],
+}
+
+pub fn Requirements.count(self) -> Size { @prerequisites.size + @choices.size }
+
+// The units that can meet a requirement. The prerequisites are numbered first, and then the
+// choices.
+pub fn Requirements.options(self, number: Size) -> [Text] {
+  require number < @count()
+
+  if number < @prerequisites.size {
+    @prerequisites[number..number + 1]
+  } else {
+    @choices[number - @prerequisites.size]
+  }
+}
+
+// Whether they're met if just the units that have turns are accepted.
+pub spec fn Requirements.are_met(self, turns: Map<Text, Int>) -> Bool {
+  (every code in @prerequisites { turns.has(code) }) and every choice in @choices {
+    any code in choice { turns.has(code) }
+  }
+}
+
+// Whether they were met before that turn.
+pub spec fn Requirements.are_met_before(self, turns: Map<Text, Int>, turn: Int) -> Bool {
+  (every code in @prerequisites { turns.has(code) and turns[code] < turn })
+    and every choice in @choices {
+      any code in choice { turns.has(code) and turns[code] < turn }
+    }
+}
