@@ -23,3 +23,8 @@ test "a department's name can't lead to another file" {
   expect mistake_in("A {name}")
     == "line 1: a department's name can only have a to z, digits, '-' and '_'"
 }
+
+test "'or' can't be a unit's code, though it can be a department's name" {
+  expect mistake_in("A m\nor m") == "line 2: 'or' can't be a unit's code"
+  expect mistake_in("OR or\nore or") == "none"
+}

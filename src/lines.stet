@@ -103,6 +103,7 @@ fn has_control(text: Str) -> Bool {
 
 // Fails unless `word`, which is on this line, can be a unit's code.
 pub fn Line.check_code(self, word: Str) {
+  if word == "or" { fail @mistake("'or' can't be a unit's code") }
   if not word.bytes.all(byte => byte.is_letter() or byte.is_digit() or byte is '-' | '_' | '.') {
     fail @mistake("a unit's code can only have ASCII letters, digits, '-', '_' and '.'")
   }

@@ -392,6 +392,13 @@ test "a circle gets no line for a failed file that it doesn't need, or that's al
   })
 }
 
+test "a catalog that lists a unit coded 'or' is refused" {
+  with_college(() => {
+    expect import_at_once("A m\nor m\n", [("m", "unit A Algebra\nend\n")])
+      == refusal("catalog: line 2: 'or' can't be a unit's code")
+  })
+}
+
 // How a department behaves. The deadline is at 60 s.
 type Habit =
   | punctual
@@ -693,7 +700,10 @@ test "an import isn't picked up with another catalog, or from a damaged copy" {
     }
 
     write_file("catalog", listing)
-    write_file("out/received/art.outline", each("unit ART1", "unit ART1 Draw\u{9b}ing\nend\n"))
+    write_file(
+      "out/received/art.outline",
+      each("unit ART1", "unit ART1 Draw\u{9b}ing\nend\n", "unit or Drawing\nend\n"),
+    )
     expect run_import()
       == refusal("out/received/art.outline is damaged: remove it, or name a new folder")
   })

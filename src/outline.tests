@@ -61,6 +61,12 @@ test "a mistake is reported with its line" {
   expect mistake_in("end\nunit A a\nend") == "line 2: only comments may follow 'end'"
 }
 
+test "'or' can't be a unit's code, though a title can have it" {
+  expect mistake_in("unit D Design\nunit or Operations Research\nend")
+    == "line 2: 'or' can't be a unit's code"
+  expect parse("unit OR Sink or Swim\nend").units["OR"].title == "Sink or Swim"
+}
+
 test "a mistake quotes only the start of a long code" {
   code = "x".repeat(40)
   expect mistake_in("unit {code} a\nunit {code} b\nend") == "line 2: {code} is described twice"
