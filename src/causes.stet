@@ -1,11 +1,14 @@
 // Works out why units weren't accepted, once every file has been received or given up on.
 import graph { Components, Graph }
+import ./requirements { Requirements }
 import ./term { Problem, Term }
 
 pub type Cause =
   | file_failed(department: Text, Problem)
   | not_described(department: Text)
   | prerequisite(Text, Fate)
+  | unmet_choice(options: List<Text>)
+  | option(Text, Fate)
   // Another unit in its circle depends on one of that department's.
   | withdrawn_circle(department: Text)
 
@@ -23,8 +26,8 @@ pub type Fate =
 pub fn Cause.withdraws(self) -> Bool {
   match self {
     :file_failed(_, _) | :withdrawn_circle(_) => true
-    :prerequisite(_, fate) => fate is :withdrawn(_)
-    :not_described(_) => false
+    :prerequisite(_, fate) | :option(_, fate) => fate is :withdrawn(_)
+    :not_described(_) | :unmet_choice(_) => false
   }
 }
 
@@ -41,6 +44,8 @@ pub spec fn Cause.is_borne_out(self, settled: Term, code: Str) -> Bool {
       and not described.units.has(code)
     :prerequisite(other, fate) =>
       is_held_by(settled, code, other) and fate.is_borne_out(settled, other)
+    :unmet_choice(options) => is_held_by_choice(settled, code, options)
+    :option(other, fate) => lacks_option(settled, code, other) and fate.is_borne_out(settled, other)
     :withdrawn_circle(department) => settled.deliveries.get(department) is some(:failed(_))
   }
 }
@@ -55,7 +60,10 @@ spec fn Fate.is_borne_out(self, settled: Term, code: Str) -> Bool {
 
 // Whether the cause tells the registrar of a file that did fail.
 pub spec fn Cause.names_failed_file(self, settled: Term) -> Bool {
-  self is :file_failed(owner, _) | :prerequisite(_, :withdrawn(owner)) | :withdrawn_circle(owner)
+  self is :file_failed(owner, _)
+      | :prerequisite(_, :withdrawn(owner))
+      | :option(_, :withdrawn(owner))
+      | :withdrawn_circle(owner)
     and settled.deliveries.get(owner) is some(:failed(_))
 }
 
@@ -65,7 +73,20 @@ spec fn is_held_by(settled: Term, code: Str, prerequisite: Str) -> Bool {
     and not settled.admissions.turns.has(prerequisite)
 }
 
-// What's known of the whole graph of prerequisites. A unit's node is its position in the catalog.
+spec fn is_held_by_choice(settled: Term, code: Str, options: [Text]) -> Bool {
+  settled.admissions.offers.get(code) is some(offer)
+    and (any choice in offer.requirements.choices { choice == options })
+    and every option in options { not settled.admissions.turns.has(option) }
+}
+
+// Whether it's an option of one of the unit's unmet choices.
+spec fn lacks_option(settled: Term, code: Str, option: Str) -> Bool {
+  settled.admissions.offers.get(code) is some(offer) and any choice in offer.requirements.choices {
+    choice.has(option) and every other in choice { not settled.admissions.turns.has(other) }
+  }
+}
+
+// What's known of the whole graph of dependencies. A unit's node is its position in the catalog.
 pub type Analysis {
   // Two units have the same label if each depends on the other.
   circles: Components,
@@ -77,7 +98,9 @@ pub fn Analysis.new(settled: Term) -> Analysis {
   owners = settled.catalog.owners
   needs = Graph.filled_by(owners.size, (edges, node) => {
     if settled.admissions.offers.get(owners.key_at(node)) is some(offer) {
-      edges.add_all(offer.requirements.prerequisites.filter_map(code => owners.position(code)))
+      edges.add_all(
+        dependencies(settled, offer.requirements).filter_map(code => owners.position(code))
+      )
     }
   })
 
@@ -100,14 +123,28 @@ pub fn Analysis.new(settled: Term) -> Analysis {
   Analysis { circles, origins }
 }
 
+// A choice that's met counts for nothing here, whatever became of its other options.
+fn dependencies(settled: Term, needs: Requirements) -> List<Text> {
+  var codes = needs.prerequisites
+  for choice in needs.choices {
+    if not is_met(settled, choice) { codes.extend(choice) }
+  }
+
+  codes
+}
+
+fn is_met(settled: Term, choice: [Text]) -> Bool {
+  choice.any(option => settled.admissions.is_accepted(option))
+}
+
 fn has_failed_file(settled: Term, code: Str) -> Bool {
   settled.deliveries[settled.catalog.owners[code]] is :failed(_)
 }
 
-// Whether the unit was described, and all of its prerequisites are in the catalog.
+// Whether the unit was described, and all that it directly depends on is in the catalog.
 fn is_fully_known(settled: Term, code: Str) -> Bool {
   offer = settled.admissions.offers.get(code) else return false
-  offer.requirements.prerequisites.all(other => settled.catalog.owners.has(other))
+  dependencies(settled, offer.requirements).all(other => settled.catalog.owners.has(other))
 }
 
 fn Analysis.origin(self, settled: Term, code: Str) -> Text {
@@ -120,7 +157,8 @@ fn node_of(settled: Term, code: Str) -> Int {
 }
 
 // Returns why a unit of the catalog wasn't accepted. If it was described, there's a cause for each
-// prerequisite that wasn't accepted, and one more if it's withdrawn and none of those says why.
+// prerequisite that wasn't accepted, then those of its unmet choices, and one more if it's
+// withdrawn and none of those says why.
 pub fn Analysis.causes(self, settled: Term, code: Str) -> List<Cause> {
   claim result.is_empty() == settled.admissions.is_accepted(code)
   claim every cause in result { cause.is_borne_out(settled, code) }
@@ -133,15 +171,30 @@ pub fn Analysis.causes(self, settled: Term, code: Str) -> List<Cause> {
     }
   }
 
-  direct = offer.requirements.prerequisites
+  var direct = offer.requirements.prerequisites
     .filter(other => not settled.admissions.is_accepted(other))
     .map(other => Cause.prerequisite(other, @fate(settled, code, other)))
+  direct.append(@unmet_choices(settled, code, offer.requirements.choices))
   if direct.is_empty() or direct.any(cause => cause.withdraws()) { return direct }
 
-  // Any failed file that it depends on is then behind a prerequisite in its circle.
+  // Any failed file that it depends on is then behind another unit in its circle.
   origin = @origin(settled, code)
   if not has_failed_file(settled, origin) { return direct }
   direct + [:withdrawn_circle(settled.catalog.owners[origin])]
+}
+
+// Returns a cause for each unmet choice, followed by one for each of its options. None is repeated.
+fn Analysis.unmet_choices(self, settled: Term, code: Str, choices: [List<Text>]) -> List<Cause> {
+  var found = List<Cause>(), seen_choices = Set<List<Text>>(), seen_options = Set<Text>()
+  for choice in choices {
+    if is_met(settled, choice) or not seen_choices.add(choice) { continue }
+    found.push(:unmet_choice(choice))
+    for option in choice {
+      if seen_options.add(option) { found.push(:option(option, @fate(settled, code, option))) }
+    }
+  }
+
+  found
 }
 
 fn Analysis.fate(self, settled: Term, code: Str, required: Str) -> Fate {

@@ -399,6 +399,141 @@ test "a catalog that lists a unit coded 'or' is refused" {
   })
 }
 
+test "an option can be the way out of a circle" {
+  outlines: [(Str, [u8])] = [
+    ("m", "unit A Sink or Swim\n  requires B or C\nend\n"),
+    ("n", "unit B Biology\n  requires A\nend\n"),
+    ("o", "unit C Civics\nend\n"),
+  ]
+  with_college(() => {
+    result = import_at_once("A m\nB n\nC o\n", outlines)
+    expect result.exit_code == 0
+    expect result.stdout == "accepted C\naccepted A\naccepted B\n"
+  })
+}
+
+test "each unmet choice and each of its options gets a line, but only once" {
+  m = """
+    unit A Algebra
+      requires X or TYPO or X
+      requires R or R
+      requires R or X or Y
+      requires X or TYPO
+    unit D Design
+      requires A
+    end
+
+    """
+  with_college(() => {
+    result = import_at_once("A m\nD m\nR m\nY y\nX x\n", [("m", m), ("y", "unit Y Yoga\n")])
+    expect result.exit_code == 1
+    expect result.stdout == """
+      withdrawn A: requires R, which is rejected
+      withdrawn A: requires X or TYPO, and none was accepted
+      withdrawn A: option X is withdrawn because x.outline failed
+      withdrawn A: option TYPO isn't in the catalog
+      withdrawn A: requires R or X or Y, and none was accepted
+      withdrawn A: option R is rejected
+      withdrawn A: option Y is withdrawn because y.outline failed
+      withdrawn D: requires A, which is withdrawn because y.outline failed
+      rejected R: m.outline doesn't describe it
+      withdrawn Y: y.outline is half written (it has no 'end' line)
+      withdrawn X: x.outline is missing
+
+      """
+  })
+}
+
+test "a met choice makes no circle, and withdraws nothing" {
+  m = """
+    unit K Knots
+    unit A Algebra
+      requires X or B or TYPO or K
+      requires R
+    unit B Biology
+      requires A
+    unit D Design
+      requires B
+    end
+
+    """
+  with_college(() => {
+    result = import_at_once("A m\nB m\nD m\nK m\nR m\nX x\n", [("m", m)])
+    expect result.exit_code == 1
+    expect result.stdout == """
+      accepted K
+      rejected A: requires R, which is rejected
+      rejected B: requires A, which is rejected because of R
+      rejected D: requires B, which is rejected because of R
+      rejected R: m.outline doesn't describe it
+      withdrawn X: x.outline is missing
+
+      """
+  })
+}
+
+test "a circle of choices with no way out is rejected, or withdrawn" {
+  m = """
+    unit A Algebra
+      requires A or B
+    unit B Biology
+      requires A
+    unit P Poetry
+      requires Q or R
+    unit Q Quanta
+      requires P
+    unit R Rhetoric
+      requires P or X
+    end
+
+    """
+  with_college(() => {
+    result = import_at_once("A m\nB m\nP m\nQ m\nR m\nX x\n", [("m", m)])
+    expect result.exit_code == 1
+    expect result.stdout == """
+      rejected A: requires A or B, and none was accepted
+      rejected A: option A leads back to it in a circle
+      rejected A: option B leads back to it in a circle
+      rejected B: requires A, which leads back to it in a circle
+      withdrawn P: requires Q or R, and none was accepted
+      withdrawn P: option Q leads back to it in a circle
+      withdrawn P: option R leads back to it in a circle
+      withdrawn P: its circle depends on x.outline, which failed
+      withdrawn Q: requires P, which leads back to it in a circle
+      withdrawn Q: its circle depends on x.outline, which failed
+      withdrawn R: requires P or X, and none was accepted
+      withdrawn R: option P leads back to it in a circle
+      withdrawn R: option X is withdrawn because x.outline failed
+      withdrawn X: x.outline is missing
+
+      """
+  })
+}
+
+test "a choice that's badly written makes its file invalid" {
+  outlines: [(Str, [u8])] = [
+    ("a", "unit A Algebra\n  requires B or\nend\n"),
+    ("b", "unit B Biology\n  requires A, C or D\nend\n"),
+    ("c", "unit C Civics\n  requires A or or or B\nend\n"),
+    ("d", "unit D Design\nunit or Operations Research\nend\n"),
+    ("e", "unit E Ethics\n  requires A or B,\nend\n"),
+    ("f", "unit F French\n  requires OR\nend\n"),
+  ]
+  with_college(() => {
+    result = import_at_once("A a\nB b\nC c\nD d\nE e\nF f\n", outlines)
+    expect result.exit_code == 1
+    expect result.stdout == """
+      withdrawn A: a.outline is invalid (line 2: expected 'requires CODE or CODE...')
+      withdrawn B: b.outline is invalid (line 2: expected 'requires CODE or CODE...')
+      withdrawn C: c.outline is invalid (line 2: expected 'requires CODE or CODE...')
+      withdrawn D: d.outline is invalid (line 2: 'or' can't be a unit's code)
+      withdrawn E: e.outline is invalid (line 2: a unit's code can only have ASCII letters, digits, '-', '_' and '.')
+      rejected F: requires OR, which isn't in the catalog
+
+      """
+  })
+}
+
 // How a department behaves. The deadline is at 60 s.
 type Habit =
   | punctual

@@ -2,6 +2,7 @@
 //
 //     unit MATH201 Linear Algebra
 //       requires MATH101 CS101
+//       requires STAT101 or ECON101
 //     end
 //
 // The last line is how a whole file is told from one that's still being written.
@@ -110,11 +111,7 @@ fn parse_lines(all_lines: [Line]) -> Outline {
       }
       ["requires", _, ..] => {
         if units.is_empty() { fail line.mistake("'requires' has to follow a unit") }
-        edit unit = units.value_at(units.size - 1)
-        for code in words[1..] {
-          line.check_code(code)
-          unit.requirements.prerequisites.push(code)
-        }
+        add_requirement(edit units.value_at(units.size - 1).requirements, line, words[1..])
       }
       ["end"] => has_ended = true
       else => fail line.mistake("expected 'unit CODE TITLE', 'requires CODE...' or 'end'")
@@ -127,6 +124,44 @@ fn parse_lines(all_lines: [Line]) -> Outline {
   }
 
   Outline { units }
+}
+
+// Adds what a `requires` line says, given its words after the first.
+fn add_requirement(edit needs: Requirements, line: Line, words: [Str]) {
+  if words.has("or") {
+    options = parse_choice(line, words)
+    if options.size == 1 {
+      needs.prerequisites.append(options)
+    } else {
+      needs.choices.push(options)
+    }
+  } else {
+    for code in words {
+      line.check_code(code)
+      needs.prerequisites.push(code)
+    }
+  }
+}
+
+// Returns the options of `B or C or D`, each once.
+fn parse_choice(line: Line, words: [Str]) -> List<Text> {
+  if not is_choice(words) { fail line.mistake("expected 'requires CODE or CODE...'") }
+  var options = Set<Text>()
+  for at in 0..words.size by 2 {
+    line.check_code(words[at])
+    options.add(words[at])
+  }
+
+  options.into_list()
+}
+
+// Whether there's an `or` between each pair of other words, and nowhere else.
+fn is_choice(words: [Str]) -> Bool {
+  for at, word in words {
+    if (word == "or") != (at % 2 == 1) { return false }
+  }
+
+  words.size % 2 == 1
 }
 
 const longest_quote = 40
@@ -143,6 +178,7 @@ pub fn Outline.format(self) -> Text {
     text.add("unit {code} {unit.title}\n")
     prerequisites = unit.requirements.prerequisites
     if not prerequisites.is_empty() { text.add("  requires {prerequisites.join(" ")}\n") }
+    for choice in unit.requirements.choices { text.add("  requires {choice.join(" or ")}\n") }
   }
 
   text + "end\n"

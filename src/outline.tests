@@ -56,6 +56,8 @@ test "a mistake is reported with its line" {
   expect mistake_in("unit A a\nneeds B\nend") == "line 2: {expected_line}"
   expect mistake_in("unit A: a\nend") == "line 1: {bad_code}"
   expect mistake_in("unit A a\nrequires B, C\nend") == "line 2: {bad_code}"
+  expect mistake_in("unit A a\nrequires B or C,\nend") == "line 2: {bad_code}"
+  expect mistake_in("requires B or\nend") == "line 1: 'requires' has to follow a unit"
   expect mistake_in("requires B\nend") == "line 1: 'requires' has to follow a unit"
   expect mistake_in("unit A a\nunit A b\nend") == "line 2: A is described twice"
   expect mistake_in("end\nunit A a\nend") == "line 2: only comments may follow 'end'"
@@ -67,6 +69,39 @@ test "'or' can't be a unit's code, though a title can have it" {
   expect parse("unit OR Sink or Swim\nend").units["OR"].title == "Sink or Swim"
 }
 
+test "choices keep their order, and each option counts once" {
+  text = """
+    unit A a
+      requires C or B or C
+      requires D
+      requires B or	B
+      requires C or B
+      requires E or E or E
+      requires D OR B
+    end
+    """
+  expect parse(text).units["A"].requirements
+    == Requirements { prerequisites: ["D", "B", "E", "OR"], choices: [["C", "B"], ["C", "B"]] }
+}
+
+test "a line with 'or' has to be a choice, and that comes before a bad code" {
+  words = each(
+    "or",
+    "B or",
+    "or B",
+    "A B or C",
+    "A or B C",
+    "A or or",
+    "or or or",
+    "A or or or B",
+    "A or B C D",
+    "A or B or",
+    "A, C or D",
+  )
+  expect mistake_in("unit A a\nrequires {words}\nend")
+    == "line 2: expected 'requires CODE or CODE...'"
+}
+
 test "a mistake quotes only the start of a long code" {
   code = "x".repeat(40)
   expect mistake_in("unit {code} a\nunit {code} b\nend") == "line 2: {code} is described twice"
@@ -76,13 +111,18 @@ test "a mistake quotes only the start of a long code" {
 // Most of these are also words of the format.
 type Word = end | unit | requires | other
 
-test "an outline reads back, and no shorter part of it does" (units: List<(Word, List<Word>)>) {
+fn distinct(words: [Word]) -> List<Text> { Set.of(words.map(word => copy word.name)).keys() }
+
+test "an outline reads back, and no shorter part of it does" (
+  units: List<(Word, List<Word>, List<List<Word>>)>,
+) {
   var outline = Outline { units: Map() }
-  for (code, prerequisites) in units {
+  for (code, prerequisites, choices) in units {
     outline.units[code.name] = Unit {
       title: code.name,
       requirements: Requirements {
-        prerequisites: Set.of(prerequisites.map(word => copy word.name)).keys(),
+        prerequisites: distinct(prerequisites),
+        choices: choices.map(words => distinct(words)).filter(options => options.size > 1),
       },
     }
   }

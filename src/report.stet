@@ -78,6 +78,8 @@ fn describe(cause: Cause, code: Str) -> Text {
     :not_described(department) => "{catalog.file_name(department)} doesn't describe it"
     :prerequisite(other, :circle) if other == code => "requires itself"
     :prerequisite(other, fate) => "requires {other}, which {describe_fate(fate, other)}"
+    :unmet_choice(options) => "requires {options.join(" or ")}, and none was accepted"
+    :option(other, fate) => "option {other} {describe_fate(fate, other)}"
     :withdrawn_circle(department) =>
       "its circle depends on {catalog.file_name(department)}, which failed"
   }

@@ -31,12 +31,14 @@ data College {
   units: List<ModelUnit>,
   // Why each department's file failed, if it did.
   problems: List<Problem?>,
+  accepted: List<Int> = [],
 }
 
 data ModelUnit {
   department: Int,
   is_described: Bool,
   needs: List<Int>,
+  choices: List<List<Int>>,
   // Another department that describes it too, as needing nothing.
   intruder: Int?,
 }
@@ -53,15 +55,24 @@ const possible_problems: List<Problem> = [
 
 fn random_college(edit rng: random.Rng) -> College {
   size = 1 + rng.below(9)
+  max_choices = rng.below(4)
   var units = List<ModelUnit>()
   for _ in 0..size {
     var needs = List<Int>()
     for _ in 0..rng.below(3) { needs.push_unique(rng.below(size + 1)) }
+    var choices = List<List<Int>>()
+    for _ in 0..rng.below(max_choices + 1) {
+      var options = List<Int>()
+      for _ in 0..2 + rng.below(3) { options.push_unique(rng.below(size + 1)) }
+      if options.size > 1 { choices.push(options) }
+    }
+
     (department, other) = (rng.below(department_count), rng.below(department_count))
     units.push(ModelUnit {
       department,
       is_described: rng.below(10) > 0,
       needs,
+      choices,
       intruder: if other != department and rng.below(3) == 0 { other } else { none },
     })
   }
@@ -71,7 +82,17 @@ fn random_college(edit rng: random.Rng) -> College {
     problems.push(if rng.below(4) == 0 { problem } else { none })
   }
 
-  College { units, problems }
+  var college = College { units, problems }
+  for _ in 0..size {
+    for unit in 0..size {
+      if college.is_heard_of(unit)
+          and college.dependencies(unit).all(other => college.goes_through(other)) {
+        college.accepted.push_unique(unit)
+      }
+    }
+  }
+
+  college
 }
 
 fn College.problem(self, unit: Int) -> Problem? { @problems[try @units.get(unit)?.department] }
@@ -80,6 +101,15 @@ fn College.is_lost(self, unit: Int) -> Bool { @problem(unit) is not none }
 // The prerequisites that the importer gets to hear of.
 fn College.needs(self, unit: Int) -> List<Int> {
   if @is_heard_of(unit) { @units[unit].needs } else { [] }
+}
+
+fn College.unmet_choices(self, unit: Int) -> List<List<Int>> {
+  if not @is_heard_of(unit) { return [] }
+  @units[unit].choices.filter(options => not options.any(option => @goes_through(option)))
+}
+
+fn College.dependencies(self, unit: Int) -> List<Int> {
+  @needs(unit) + @unmet_choices(unit).flat_map(options => copy options)
 }
 
 fn College.is_heard_of(self, unit: Int) -> Bool {
@@ -91,7 +121,7 @@ fn College.chain(self, unit: Int) -> List<Int> {
   var chain: List<Int> = [unit]
   for _ in @units {
     for other in copy chain {
-      for needed in @needs(other) { chain.push_unique(needed) }
+      for needed in @dependencies(other) { chain.push_unique(needed) }
     }
   }
 
@@ -100,12 +130,10 @@ fn College.chain(self, unit: Int) -> List<Int> {
 
 fn College.is_at_fault(self, unit: Int) -> Bool {
   not @is_heard_of(unit)
-    or @needs(unit).any(other => other == @units.size or @chain(other).has(unit))
+    or @dependencies(unit).any(other => other == @units.size or @chain(other).has(unit))
 }
 
-fn College.goes_through(self, unit: Int) -> Bool {
-  not @chain(unit).any(other => @is_at_fault(other))
-}
+fn College.goes_through(self, unit: Int) -> Bool { @accepted.has(unit) }
 
 fn College.is_withdrawn(self, unit: Int) -> Bool { @chain(unit).any(other => @is_lost(other)) }
 
@@ -116,8 +144,15 @@ fn College.causes(self, unit: Int) -> List<Cause> {
   var found = @needs(unit)
     .filter(other => not @goes_through(other))
     .map(other => Cause.prerequisite("U{other}", @fate(unit, other)))
+  for options in @unmet_choices(unit) {
+    found.push_unique(:unmet_choice(options.map(option => "U{option}")))
+    for option in options { found.push_unique(:option("U{option}", @fate(unit, option))) }
+  }
+
   if @chain(unit).filter(other => @is_lost(other)).min() is some(first_lost) {
-    if not found.any(cause => cause is :prerequisite(_, :withdrawn(_))) {
+    if not found.any(
+      cause => cause is :prerequisite(_, :withdrawn(_)) | :option(_, :withdrawn(_))
+    ) {
       found.push(:withdrawn_circle("d{@units[first_lost].department}"))
     }
   }
@@ -170,6 +205,9 @@ fn College.import_in_random_order(self, edit rng: random.Rng) -> Term {
     if not unit.is_described { continue }
     files[unit.department].add("unit U{n} Title\n")
     for other in unit.needs { files[unit.department].add("requires U{other}\n") }
+    for options in unit.choices {
+      files[unit.department].add("requires {options.map(option => "U{option}").join(" or ")}\n")
+    }
   }
 
   var settled = Term.new(catalog.parse(listing)), order = List.filled_by(department_count, d => d)
@@ -187,7 +225,7 @@ fn College.import_in_random_order(self, edit rng: random.Rng) -> Term {
 
 test "the report matches a plain model, whichever file finishes first" {
   var rng = random.new(1)
-  for _ in 0..3_000 {
+  for _ in 0..12_000 {
     college = random_college(edit rng)
     expect Report.of(college.import_in_random_order(edit rng))
       == Report { rejections: college.rejections(), strays: college.strays() }
@@ -197,7 +235,7 @@ test "the report matches a plain model, whichever file finishes first" {
 // This reads the text as the registrar would, and doesn't use the model's causes.
 test "every withdrawn unit has a line that names a failed file, its own or one that it depends on" {
   var rng = random.new(2)
-  for _ in 0..3_000 {
+  for _ in 0..12_000 {
     college = random_college(edit rng)
     text = Report.of(college.import_in_random_order(edit rng)).format()
     for unit in 0..college.units.size {
