@@ -1,4 +1,5 @@
-// Works out why units weren't accepted, once every file has been received or given up on.
+// Works out why units and options weren't accepted, once every file has been received or given up
+// on.
 import graph { Components, Graph }
 import ./requirements { Requirements }
 import ./term { Problem, Term }
@@ -22,7 +23,7 @@ pub type Fate =
   // The fault is the origin's, which is this unit or one that it depends on.
   | rejected(origin: Text)
 
-// Whether a unit that has this cause is withdrawn, whatever others it has.
+// Whether a unit that wasn't accepted and has this cause is withdrawn, whatever others it has.
 pub fn Cause.withdraws(self) -> Bool {
   match self {
     :file_failed(_, _) | :withdrawn_circle(_) => true
@@ -79,10 +80,31 @@ spec fn is_held_by_choice(settled: Term, code: Str, options: [Text]) -> Bool {
     and every option in options { not settled.admissions.turns.has(option) }
 }
 
-// Whether it's an option of one of the unit's unmet choices.
+// Whether it's an option that the unit lost, or if that wasn't accepted, one of an unmet choice.
 spec fn lacks_option(settled: Term, code: Str, option: Str) -> Bool {
+  turns = settled.admissions.turns
   settled.admissions.offers.get(code) is some(offer) and any choice in offer.requirements.choices {
-    choice.has(option) and every other in choice { not settled.admissions.turns.has(other) }
+    choice.has(option)
+      and if turns.has(code) {
+        not turns.has(option)
+      } else {
+        every other in choice { not turns.has(other) }
+      }
+  }
+}
+
+// Whether it's an option of one of the unit's choices, and wasn't accepted.
+pub spec fn has_lost(settled: Term, code: Str, option: Str) -> Bool {
+  settled.admissions.offers.get(code) is some(offer)
+    and (any choice in offer.requirements.choices { choice.has(option) })
+    and not settled.admissions.turns.has(option)
+}
+
+pub spec fn names_every_loss(found: [Cause], settled: Term, code: Str) -> Bool {
+  every option: Text {
+    if has_lost(settled, code, option) {
+      any cause in found { cause is :option(named, _) and named == option }
+    }
   }
 }
 
@@ -195,6 +217,25 @@ fn Analysis.unmet_choices(self, settled: Term, code: Str, choices: [List<Text>])
   }
 
   found
+}
+
+// The options of an accepted unit that weren't accepted, each once, in its file's order.
+pub fn lost_options(settled: Term, code: Str) -> List<Text> {
+  claim every option: Text { result.has(option) == has_lost(settled, code, option) }
+
+  var lost = Set<Text>()
+  for choice in settled.admissions.offers[code].requirements.choices {
+    for option in choice {
+      if not settled.admissions.is_accepted(option) { lost.add(option) }
+    }
+  }
+
+  lost.into_list()
+}
+
+// Returns a cause for each option that an accepted unit lost.
+pub fn Analysis.losses(self, settled: Term, code: Str) -> List<Cause> {
+  lost_options(settled, code).map(option => Cause.option(option, @fate(settled, code, option)))
 }
 
 fn Analysis.fate(self, settled: Term, code: Str, required: Str) -> Fate {

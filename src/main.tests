@@ -534,6 +534,59 @@ test "a choice that's badly written makes its file invalid" {
   })
 }
 
+test "a narrowed unit gets a line for each lost option, in its place among the rejections" {
+  m = """
+    unit B Biology
+    unit A Algebra
+      requires TYPO or X or B
+      requires S or B or X or A
+    unit D Design
+      requires A
+    unit S Statics
+      requires R
+    end
+
+    """
+  with_college(() => {
+    result = import_at_once("X x\nA m\nR m\nS m\nB m\nD m\n", [("m", m)])
+    expect result.exit_code == 1
+    expect result.stdout == """
+      accepted B
+      accepted A
+      accepted D
+      withdrawn X: x.outline is missing
+      narrowed A: option TYPO isn't in the catalog
+      narrowed A: option X is withdrawn because x.outline failed
+      narrowed A: option S is rejected because of R
+      rejected R: m.outline doesn't describe it
+      rejected S: requires R, which is rejected
+
+      """
+  })
+}
+
+test "a lost option alone makes the exit code 1" {
+  with_college(() => {
+    result = import_at_once("A m\nB m\n", [
+      ("m", "unit A Algebra\n  requires B or MATH11\nunit B Biology\nend\n"),
+    ])
+    expect result.exit_code == 1
+    expect result.stdout
+      == "accepted B\naccepted A\nnarrowed A: option MATH11 isn't in the catalog\n"
+  })
+}
+
+test "an option that requires a narrowed unit isn't in a circle with it" {
+  m = "unit K Knots\nunit A Algebra\n  requires B or K\nunit B Biology\n  requires A TYPO\nend\n"
+  with_college(() => {
+    expect printed_report(import_at_once("A m\nB m\nK m\n", [("m", m)]).stdout) == """
+      narrowed A: option B is rejected
+      rejected B: requires TYPO, which isn't in the catalog
+
+      """
+  })
+}
+
 // How a department behaves. The deadline is at 60 s.
 type Habit =
   | punctual

@@ -1,44 +1,73 @@
 // The rejection report.
 import ./catalog
-import ./causes { Analysis, Cause, Fate }
+import ./causes { Analysis, Cause, Fate, has_lost, lost_options, names_every_loss }
 import ./term { Term }
 
-pub data Rejection { code: Text, is_withdrawn: Bool, causes: List<Cause> }
+// A narrowed unit was accepted, but lost options.
+pub type Verdict = withdrawn | rejected | narrowed
+
+pub data Entry { code: Text, verdict: Verdict, causes: List<Cause> }
 
 // A description of a unit that the catalog gives to another department, or doesn't have.
 pub data Stray { code: Text, department: Text }
 
-pub data Report { rejections: List<Rejection>, strays: List<Stray> }
+pub data Report { entries: List<Entry>, strays: List<Stray> }
 
 pub fn Report.of(settled: Term) -> Report {
   // A report that came sooner would reject units whose files may still arrive.
   require settled.is_settled()
 
-  // It has exactly the units that weren't accepted, in catalog order, and each has a cause.
-  claim result.rejections.map(rejection => rejection.code)
-    == settled.catalog.owners.keys().filter(code => not settled.admissions.is_accepted(code))
-  claim every rejection in result.rejections { not rejection.causes.is_empty() }
+  // It has exactly the units that weren't accepted and those that lost an option, in catalog order,
+  // and each has a cause.
+  claim result.entries.map(entry => entry.code)
+    == settled.catalog.owners.keys().filter(code => is_reported(settled, code))
+  claim every entry in result.entries { not entry.causes.is_empty() }
 
-  // A file is only blamed for what happened to it, and a prerequisite only if it wasn't accepted.
-  claim every rejection in result.rejections {
-    every cause in rejection.causes { cause.is_borne_out(settled, rejection.code) }
+  // A unit is called narrowed if it was accepted, and then every option that it lost has a line.
+  claim every entry in result.entries {
+    (entry.verdict is :narrowed) == settled.admissions.turns.has(entry.code)
+  }
+
+  claim every entry in result.entries {
+    if entry.verdict is :narrowed { names_every_loss(entry.causes, settled, entry.code) }
+  }
+
+  // A file is only blamed for what happened to it, and another unit only if it wasn't accepted.
+  claim every entry in result.entries {
+    every cause in entry.causes { cause.is_borne_out(settled, entry.code) }
   }
 
   // The registrar can tell whom to chase from a withdrawn unit's own lines.
-  claim every rejection in result.rejections {
-    if rejection.is_withdrawn {
-      any cause in rejection.causes { cause.names_failed_file(settled) }
+  claim every entry in result.entries {
+    if entry.verdict is :withdrawn {
+      any cause in entry.causes { cause.names_failed_file(settled) }
     }
   }
 
   analysis = Analysis.new(settled)
-  codes = settled.catalog.owners.keys().filter(code => not settled.admissions.is_accepted(code))
-  rejections = codes.map(code => {
-    found = analysis.causes(settled, code)
-    Rejection { code, is_withdrawn: found.any(cause => cause.withdraws()), causes: found }
-  })
+  codes = settled.catalog.owners.keys().filter(code => is_reported(settled, code))
+  Report {
+    entries: codes.map(code => entry_for(settled, analysis, code)),
+    strays: strays_of(settled),
+  }
+}
 
-  Report { rejections, strays: strays_of(settled) }
+fn is_reported(settled: Term, code: Str) -> Bool {
+  claim result
+    == (not settled.admissions.turns.has(code)
+      or any option: Text { has_lost(settled, code, option) })
+
+  not settled.admissions.is_accepted(code) or not lost_options(settled, code).is_empty()
+}
+
+fn entry_for(settled: Term, analysis: Analysis, code: Str) -> Entry {
+  if settled.admissions.is_accepted(code) {
+    return Entry { code, verdict: :narrowed, causes: analysis.losses(settled, code) }
+  }
+
+  found = analysis.causes(settled, code)
+  verdict: Verdict = if found.any(cause => cause.withdraws()) { :withdrawn } else { :rejected }
+  Entry { code, verdict, causes: found }
 }
 
 // Strays have no place in the catalog, so they go by their departments' order there.
@@ -57,10 +86,9 @@ fn strays_of(settled: Term) -> List<Stray> {
 // Returns the report as text, with a line for each cause.
 pub fn Report.format(self) -> Text {
   var text = ""
-  for rejection in @rejections {
-    verdict = if rejection.is_withdrawn { "withdrawn" } else { "rejected" }
-    for cause in rejection.causes {
-      text.add("{verdict} {rejection.code}: {describe(cause, rejection.code)}\n")
+  for entry in @entries {
+    for cause in entry.causes {
+      text.add("{entry.verdict.name} {entry.code}: {describe(cause, entry.code)}\n")
     }
   }
 

@@ -162,7 +162,7 @@ fn College.causes(self, unit: Int) -> List<Cause> {
 
 fn College.fate(self, unit: Int, needed: Int) -> Fate {
   if needed == @units.size { return :unknown }
-  if @chain(needed).has(unit) { return :circle }
+  if @chain(needed).has(unit) and @dependencies(unit).has(needed) { return :circle }
   if @chain(needed).filter(other => @is_lost(other)).min() is some(first_lost) {
     return :withdrawn("d{@units[first_lost].department}")
   }
@@ -171,18 +171,30 @@ fn College.fate(self, unit: Int, needed: Int) -> Fate {
   :rejected("U{origin}")
 }
 
-fn College.rejections(self) -> List<Rejection> {
-  var rejections = List<Rejection>()
-  for unit in 0..@units.size {
-    if @goes_through(unit) { continue }
-    rejections.push(Rejection {
-      code: "U{unit}",
-      is_withdrawn: @is_withdrawn(unit),
-      causes: @causes(unit),
-    })
+fn College.losses(self, unit: Int) -> List<Cause> {
+  var found = List<Cause>()
+  for options in @units[unit].choices {
+    for option in options.filter(option => not @goes_through(option)) {
+      found.push_unique(:option("U{option}", @fate(unit, option)))
+    }
   }
 
-  rejections
+  found
+}
+
+fn College.entries(self) -> List<Entry> {
+  var entries = List<Entry>()
+  for unit in 0..@units.size {
+    code = "U{unit}"
+    if not @goes_through(unit) {
+      verdict: Verdict = if @is_withdrawn(unit) { :withdrawn } else { :rejected }
+      entries.push(Entry { code, verdict, causes: @causes(unit) })
+    } else if not @losses(unit).is_empty() {
+      entries.push(Entry { code, verdict: :narrowed, causes: @losses(unit) })
+    }
+  }
+
+  entries
 }
 
 fn College.strays(self) -> List<Stray> {
@@ -228,7 +240,7 @@ test "the report matches a plain model, whichever file finishes first" {
   for _ in 0..12_000 {
     college = random_college(edit rng)
     expect Report.of(college.import_in_random_order(edit rng))
-      == Report { rejections: college.rejections(), strays: college.strays() }
+      == Report { entries: college.entries(), strays: college.strays() }
   }
 }
 
@@ -249,5 +261,34 @@ test "every withdrawn unit has a line that names a failed file, its own or one t
         expect own_lines.any(line => failed_files.any(file => line.contains(file)))
       }
     }
+  }
+}
+
+// This reads both texts, and doesn't use the model's causes.
+test "the result has every choice, with its accepted options, and the report has the rest" {
+  var rng = random.new(3)
+  for _ in 0..12_000 {
+    college = random_college(edit rng)
+    settled = college.import_in_random_order(edit rng)
+    report = Report.of(settled).format().lines().map(line => copy line)
+    var expected = ""
+    for n, unit in college.units {
+      if not college.goes_through(n) { continue }
+      expected.add("unit U{n} Title\n")
+      if not unit.needs.is_empty() {
+        expected.add("  requires {unit.needs.map(other => "U{other}").join(" ")}\n")
+      }
+
+      for options in unit.choices {
+        kept = options.filter(option => college.goes_through(option))
+        expected.add("  requires {kept.map(option => "U{option}").join(" or ")}\n")
+        for option in options.filter(option => not kept.has(option)) {
+          expect report.any(line => line.starts_with("narrowed U{n}: option U{option} "))
+        }
+      }
+    }
+
+    expect settled.accepted().format() == "{expected}end\n"
+    expect Set.of(report).size == report.size
   }
 }

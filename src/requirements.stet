@@ -35,3 +35,23 @@ pub spec fn Requirements.are_met_before(self, turns: Map<Text, Int>, turn: Int) 
       any code in choice { turns.has(code) and turns[code] < turn }
     }
 }
+
+// Drops the options that have no turn.
+pub fn Requirements.narrow(edit self, turns: Map<Text, Int>) {
+  claim @is_narrowed_from(old self, turns)
+
+  @choices = @choices.map(choice => choice.filter(option => turns.has(option)))
+}
+
+// Whether these are the given ones, but each choice has just its accepted options, in their order.
+pub spec fn Requirements.is_narrowed_from(
+  self,
+  given: Requirements,
+  turns: Map<Text, Int>,
+) -> Bool {
+  @prerequisites == given.prerequisites
+    and @choices.size == given.choices.size
+    and every i, choice in @choices {
+      choice == given.choices[i].filter(option => turns.has(option))
+    }
+}

@@ -134,16 +134,26 @@ pub fn Term.is_settled(self) -> Bool {
   @catalog.owners.all((_, department) => @deliveries.has(department))
 }
 
-// The accepted units, in catalog order.
+// The accepted units, in catalog order, without the options that they lost.
 pub fn Term.accepted(self) -> Outline {
   claim result.units.keys() == @catalog.owners.keys().filter(code => @admissions.turns.has(code))
 
-  // Each has the title and the prerequisites that its own department gave it.
-  claim every code, unit in result.units { own_description(@catalog, @deliveries, code) == unit }
+  // Each has the title, the prerequisites and the choices that its own department gave it.
+  claim every code, unit in result.units {
+    own_description(@catalog, @deliveries, code) is some(given)
+      and unit.title == given.title
+      and unit.requirements.is_narrowed_from(given.requirements, @admissions.turns)
+  }
 
-  // No student is sent to a prerequisite that isn't there.
+  // No student is sent to a prerequisite or an option that isn't there, or has nothing to choose.
   claim every _, unit in result.units {
     every other in unit.requirements.prerequisites { result.units.has(other) }
+  }
+
+  claim every _, unit in result.units {
+    every choice in unit.requirements.choices {
+      choice.size > 0 and every option in choice { result.units.has(option) }
+    }
   }
 
   var units = Map<Text, Unit>()
@@ -152,7 +162,9 @@ pub fn Term.accepted(self) -> Outline {
 
     if not @admissions.is_accepted(code) { continue }
     :received(described) = @deliveries[department] else panic("an accepted unit was received")
-    units[code] = described.units[code]
+    var unit = described.units[code]
+    unit.requirements.narrow(@admissions.turns)
+    units[code] = unit
   }
 
   prove every code, _ in @admissions.turns { @catalog.owners.has(code) and units.has(code) }

@@ -31,3 +31,31 @@ test "a term is settled once every file has been received or has failed" {
   expect term.record("math", :failed(:missing)).is_empty()
   expect term.is_settled()
 }
+
+test "the result has the options that were accepted by the end, and its lines aren't merged" {
+  var term = new_term()
+  physics = """
+    unit PHYS1 Mechanics
+      requires MATH2 or ART1 or MATH1
+      requires MATH1
+      requires MATH1 or TYPO
+      requires MATH2 or MATH1
+      requires PHYS1 or MATH1
+    end
+    """
+  expect term.receive("physics", physics).is_empty()
+  expect term.receive("math", "unit MATH1 Calculus\nend") == ["MATH1", "PHYS1"]
+  expect term.receive("art", "unit ART1 Drawing\nend") == ["ART1"]
+  expect term.accepted().format() == """
+    unit PHYS1 Mechanics
+      requires MATH1
+      requires ART1 or MATH1
+      requires MATH1
+      requires MATH1
+      requires PHYS1 or MATH1
+    unit MATH1 Calculus
+    unit ART1 Drawing
+    end
+
+    """
+}
