@@ -1134,3 +1134,91 @@ test "if nobody is reading its output, the worker stops and keeps its progress" 
     expect run_import().exit_code == 0
   })
 }
+
+// Chemistry can follow math or art. Physics, which it could also follow, never delivers.
+const chemistry_with_choices = """
+  unit CHEM1 Bonds
+    requires PHYS1 or MATH2 or ART1
+    requires ART1 or TYPO or MATH1 or PHYS1
+    requires CHEM9 or MATH1 or ART1
+  end
+
+  """
+
+fn expect_chemistry_narrowed() {
+  expect read_file("out/accepted.outline") == """
+    unit CHEM1 Bonds
+      requires MATH2 or ART1
+      requires ART1 or MATH1
+      requires MATH1 or ART1
+    {accepted_without_physics}
+    """
+  expect read_file("out/report.txt") == """
+    narrowed CHEM1: option PHYS1 is withdrawn because physics.outline failed
+    narrowed CHEM1: option TYPO isn't in the catalog
+    narrowed CHEM1: option CHEM9 isn't in the catalog
+    withdrawn PHYS1: physics.outline is missing
+
+    """
+}
+
+test "a unit doesn't wait for its other options, and they're only lost at the end" {
+  with_college(() => {
+    write_file(Department.chemistry.path(), chemistry_with_choices)
+    deliver([:art])
+    process = start_import()
+    wait(59s)
+    expect process.stdout() == "accepted ART1\naccepted CHEM1\n"
+    deliver([:math])
+    expect process.wait_for_exit(2s) == 1
+    expect_chemistry_narrowed()
+  })
+}
+
+test "choices give the same results whichever file finishes first" {
+  (art, chemistry, math) = (each(0, 10, 20), each(0, 10, 20), each(0, 10, 20))
+  with_college(() => {
+    (result, _, _, _) = tasks.all(
+      () => run_import(),
+      () => play(:art, :late(art)),
+      () => play(:math, :late(math)),
+      () => {
+        wait(1s * chemistry)
+        write_file(Department.chemistry.path(), chemistry_with_choices)
+      },
+    )
+    expect result.exit_code == 1
+    expect_chemistry_narrowed()
+  })
+}
+
+test "an interrupted run keeps the options that haven't been accepted yet" {
+  with_college(() => {
+    write_file(Department.chemistry.path(), chemistry_with_choices)
+    deliver([:art])
+    process = start_import()
+    wait(50s)
+    if each(true, false) {
+      power_loss()
+    } else {
+      process.signal(:term)
+      expect process.wait_for_exit(1s) == 143
+    }
+
+    remove_file(Department.chemistry.path())
+    deliver([:math])
+    expect run_import().exit_code == 1
+    expect_chemistry_narrowed()
+  })
+}
+
+// This leaves out disk errors, which can rightly make a missing file unreadable.
+test "a crash doesn't change what's narrowed" {
+  with_college(() => {
+    write_file(Department.chemistry.path(), chemistry_with_choices)
+    deliver([:art, :math])
+    _ = simulate(except: [:error], () => run_import())
+    finish_import()
+    expect_chemistry_narrowed()
+  })
+}
