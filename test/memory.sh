@@ -16,6 +16,12 @@ outline() {
       if (shape == "strays") while (size < bytes) put("unit " code(n++) " t\n")
       if (shape == "title") for (put("unit MATH1"); size < bytes;) put(" t")
       if (shape == "unmet") for (put("unit MATH1 t\nrequires"); size < bytes;) put(" " code(n++))
+      if (shape == "options") {
+        for (put("unit MATH1 t\nrequires a"); size < bytes;) put(" or x" code(n++))
+      }
+      if (shape == "choices") {
+        for (put("unit MATH1 t"); size < bytes;) put("\nrequires a or x" code(n++))
+      }
       if (shape == "bad_code") {
         for (put("unit MATH1 t\nrequires"); size < bytes;) put(" a")
         put("?")
@@ -58,7 +64,7 @@ others='d1 d2 d3 d4 d5 d6 d7'
 } > catalog
 
 # The size doubles until the file is left unread. A file that fails is tried on every job at once.
-for shape in junk bad_code twice strays title unmet; do
+for shape in junk bad_code twice strays title unmet options choices; do
   case $shape in
     junk | bad_code | twice) departments="math $others" ;;
     *) departments=math ;;
