@@ -30,7 +30,6 @@ pub type Admissions {
   claim every code, offer in @offers {
     @turns.has(code) or is_waiting(offer, @turns, @waiting, code)
   }
-  claim only_offers_wait(@offers, @waiting)
   claim met_are_accepted(@offers, @turns)
 
 spec fn follows_requirements(offers: Map<Text, Offer>, turns: Map<Text, Int>) -> Bool {
@@ -59,14 +58,13 @@ spec fn is_waiting(
   code: Str,
 ) -> Bool {
   offer.met < offer.requirements.count() and every option in offer.requirements.options(offer.met) {
-    not turns.has(option) and waiting.has(option) and waiting[option].get(code) == offer.met
+    not turns.has(option) and place_in(waiting, option, code) == offer.met
   }
 }
 
-spec fn only_offers_wait(offers: Map<Text, Offer>, waiting: Map<Text, WaitingLine>) -> Bool {
-  every _, line in waiting {
-    every code, _ in line { offers.has(code) }
-  }
+// The number of the requirement for which the unit is in that line, if it's there.
+spec fn place_in(waiting: Map<Text, WaitingLine>, awaited: Str, code: Str) -> Size? {
+  (try waiting.get(awaited)).get(code)
 }
 
 // Whether the later turns are the earlier ones, followed by just these units in this order.
@@ -100,7 +98,6 @@ pub fn Admissions.offer(edit self, code: Str, needs: Requirements) -> List<Text>
   while not to_check.is_empty() {
     invariant follows_requirements(@offers, @turns)
     invariant met_are_accepted(@offers, @turns)
-    invariant only_offers_wait(@offers, @waiting)
     invariant every other, offer in @offers {
       @turns.has(other) or to_check.has(other) or is_waiting(offer, @turns, @waiting, other)
     }
@@ -129,7 +126,23 @@ pub fn Admissions.offer(edit self, code: Str, needs: Requirements) -> List<Text>
 }
 
 fn join_lines(edit waiting: Map<Text, WaitingLine>, options: [Text], code: Str, number: Size) {
-  for option in options { waiting.get_or_insert(option, Map()).put(code, number) }
+  claim every option in options { place_in(waiting, option, code) == number }
+  claim every awaited: Text {
+    every other: Text {
+      other == code or place_in(waiting, awaited, other) == place_in(old waiting, awaited, other)
+    }
+  }
+
+  for at, option in options {
+    invariant every joined in options[..at] { place_in(waiting, joined, code) == number }
+    invariant every awaited: Text {
+      every other: Text {
+        other == code or place_in(waiting, awaited, other) == place_in(old waiting, awaited, other)
+      }
+    }
+
+    waiting.get_or_insert(option, Map()).put(code, number)
+  }
 }
 
 // A unit whose choice was met by another option has moved on, and is passed over. To look at it
@@ -140,6 +153,12 @@ fn release(
   offers: Map<Text, Offer>,
   turns: Map<Text, Int>,
 ) {
+  claim every code: Text {
+    to_check.has(code)
+      == ((old to_check).has(code)
+        or (offers.has(code) and line.get(code) == offers[code].met and not turns.has(code)))
+  }
+
   for code, number in line {
     if offers[code].met == number and not turns.has(code) { to_check.add(code) }
   }

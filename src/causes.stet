@@ -193,11 +193,12 @@ pub fn Analysis.causes(self, settled: Term, code: Str) -> List<Cause> {
     }
   }
 
+  if settled.admissions.is_accepted(code) { return [] }
   var direct = offer.requirements.prerequisites
     .filter(other => not settled.admissions.is_accepted(other))
     .map(other => Cause.prerequisite(other, @fate(settled, code, other)))
   direct.append(@unmet_choices(settled, code, offer.requirements.choices))
-  if direct.is_empty() or direct.any(cause => cause.withdraws()) { return direct }
+  if direct.any(cause => cause.withdraws()) { return direct }
 
   // Any failed file that it depends on is then behind another unit in its circle.
   origin = @origin(settled, code)
@@ -207,11 +208,30 @@ pub fn Analysis.causes(self, settled: Term, code: Str) -> List<Cause> {
 
 // Returns a cause for each unmet choice, followed by one for each of its options. None is repeated.
 fn Analysis.unmet_choices(self, settled: Term, code: Str, choices: [List<Text>]) -> List<Cause> {
+  proved require settled.admissions.offers.get(code) is some(offer)
+    and offer.requirements.choices == choices
+  proved require not settled.admissions.turns.has(code)
+
+  claim result.is_empty() == every choice in choices {
+    any option in choice { settled.admissions.turns.has(option) }
+  }
+
+  claim every cause in result { cause.is_borne_out(settled, code) }
+
   var found = List<Cause>(), seen_choices = Set<List<Text>>(), seen_options = Set<Text>()
-  for choice in choices {
+  for at, choice in choices {
+    invariant found.is_empty() == every earlier in choices[..at] {
+      any option in earlier { settled.admissions.turns.has(option) }
+    }
+
+    invariant if found.is_empty() { seen_choices.is_empty() }
+    invariant every cause in found { cause.is_borne_out(settled, code) }
+
     if is_met(settled, choice) or not seen_choices.add(choice) { continue }
     found.push(:unmet_choice(choice))
     for option in choice {
+      invariant not found.is_empty() and every cause in found { cause.is_borne_out(settled, code) }
+
       if seen_options.add(option) { found.push(:option(option, @fate(settled, code, option))) }
     }
   }
@@ -223,14 +243,8 @@ fn Analysis.unmet_choices(self, settled: Term, code: Str, choices: [List<Text>])
 pub fn lost_options(settled: Term, code: Str) -> List<Text> {
   claim every option: Text { result.has(option) == has_lost(settled, code, option) }
 
-  var lost = Set<Text>()
-  for choice in settled.admissions.offers[code].requirements.choices {
-    for option in choice {
-      if not settled.admissions.is_accepted(option) { lost.add(option) }
-    }
-  }
-
-  lost.into_list()
+  options = settled.admissions.offers[code].requirements.choices.flat_map(choice => copy choice)
+  Set.of(options.filter(option => not settled.admissions.is_accepted(option))).into_list()
 }
 
 // Returns a cause for each option that an accepted unit lost.
@@ -239,6 +253,8 @@ pub fn Analysis.losses(self, settled: Term, code: Str) -> List<Cause> {
 }
 
 fn Analysis.fate(self, settled: Term, code: Str, required: Str) -> Fate {
+  claim result.is_borne_out(settled, required)
+
   owners = settled.catalog.owners
   node = owners.position(required) else return :unknown
   if @circles.labels[node] == @circles.labels[node_of(settled, code)] { return :circle }
