@@ -120,8 +120,9 @@ pub fn Analysis.new(settled: Term) -> Analysis {
   owners = settled.catalog.owners
   needs = Graph.filled_by(owners.size, (edges, node) => {
     if settled.admissions.offers.get(owners.key_at(node)) is some(offer) {
+      edges.add_all(offer.requirements.prerequisites.filter_map(code => owners.position(code)))
       edges.add_all(
-        dependencies(settled, offer.requirements).filter_map(code => owners.position(code))
+        needed_options(settled, offer.requirements).filter_map(code => owners.position(code))
       )
     }
   })
@@ -145,14 +146,10 @@ pub fn Analysis.new(settled: Term) -> Analysis {
   Analysis { circles, origins }
 }
 
-// A choice that's met counts for nothing here, whatever became of its other options.
-fn dependencies(settled: Term, needs: Requirements) -> List<Text> {
-  var codes = needs.prerequisites
-  for choice in needs.choices {
-    if not is_met(settled, choice) { codes.extend(choice) }
-  }
-
-  codes
+// The options that a unit depends on. A choice that's met counts for nothing, whatever became of
+// its other options.
+fn needed_options(settled: Term, needs: Requirements) -> List<Text> {
+  needs.choices.filter(choice => not is_met(settled, choice)).flat_map(choice => copy choice)
 }
 
 fn is_met(settled: Term, choice: [Text]) -> Bool {
@@ -166,7 +163,9 @@ fn has_failed_file(settled: Term, code: Str) -> Bool {
 // Whether the unit was described, and all that it directly depends on is in the catalog.
 fn is_fully_known(settled: Term, code: Str) -> Bool {
   offer = settled.admissions.offers.get(code) else return false
-  dependencies(settled, offer.requirements).all(other => settled.catalog.owners.has(other))
+  owners = settled.catalog.owners
+  offer.requirements.prerequisites.all(other => owners.has(other))
+    and needed_options(settled, offer.requirements).all(other => owners.has(other))
 }
 
 fn Analysis.origin(self, settled: Term, code: Str) -> Text {
