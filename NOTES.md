@@ -45,16 +45,14 @@ None.
   CODE or CODE...`. That mistake comes before a bad code on the line, but after having no unit.
 - `or` can't be a unit's code, in the catalog or in an outline, though a title may have the word. An
   earlier import that used it as a code is read by today's rules, so it may be refused.
-- A unit is accepted and printed as soon as its choices are met, without waiting for other options.
-  An option is only lost when the import finishes.
 - `accepted.outline` has a unit's plain prerequisites on one line, and then a line for each choice,
   in the file's order. That has the options that were accepted by the end, in their order, which can
   include the unit itself. Lines aren't merged, even if they're the same or have one option left.
 - A description of a unit that isn't the department's own is reported as `ignored`, after the
   catalog's units, in the departments' order. It can't meet a prerequisite or a choice, and doesn't
   fail its file.
-- A unit depends on its plain prerequisites and on every option of its unmet choices. A met choice
-  plays no part in finding circles, tracing a fault, or telling withdrawn from rejected.
+- A met choice plays no part in finding circles, tracing a fault, or telling withdrawn from rejected.
+  It gets no lines if its unit wasn't accepted.
 - A unit that wasn't accepted gets its plain prerequisites' lines, in order. Then each unmet choice
   gets `requires B or C, and none was accepted`, and an `option` line for each option. One that's the
   unit itself `leads back to it in a circle`. No unit gets the same line twice: the first stays.
