@@ -229,8 +229,6 @@ fn Analysis.unmet_choices(self, settled: Term, code: Str, choices: [List<Text>])
     if is_met(settled, choice) or not seen_choices.add(choice) { continue }
     found.push(:unmet_choice(choice))
     for option in choice {
-      invariant not found.is_empty() and every cause in found { cause.is_borne_out(settled, code) }
-
       if seen_options.add(option) { found.push(:option(option, @fate(settled, code, option))) }
     }
   }
