@@ -1,7 +1,9 @@
 # Notes
 
 ## Open questions about the spec
-None.
+- Should a withdrawn unit always name a failed file, even when its options are shortened? The ticket
+  that shortens them keeps just the first three, but the only line that names such a file can come
+  later. Rule 8 was put first, so that line stays too (see "Other rules").
 
 ## Rules that must always hold
 1. A unit is accepted exactly when its own department describes it, its plain prerequisites are
@@ -22,6 +24,8 @@ None.
     drops is in the report.
 11. The report and `accepted.outline` are the same whichever file finished first, and whether or not
     the run was interrupted.
+12. Shortening loses no option. Each keeps its line or is named once in its unit's `more options`
+    line, and never both. A line that says an option `isn't in the catalog` always stays.
 
 ## Other rules
 - The first whole, valid version of a file is the one that's imported. Later changes to it are
@@ -58,6 +62,14 @@ None.
   unit itself `leads back to it in a circle`. No unit gets the same line twice: the first stays.
 - An accepted unit gets a `narrowed` line for each option that it lost, once, in the file's order.
   These take the unit's place in catalog order, among the rejections, and make the exit status 1.
+- Those `option` lines are then shortened, in print and in `report.txt`. If a unit has five or more
+  over all of its choices, not counting those that say `isn't in the catalog`, the first three stay.
+  The rest become one line where the last of them stood, with their codes in order, as in `narrowed
+  A: 2 more options weren't accepted: F G`. No other line is counted or replaced, and what the unit
+  is called doesn't change.
+- If that would leave a withdrawn unit with no line that names a failed file, the first `option` line
+  that names one stays in its place too, and isn't in the `more options` line. If just one line is
+  then left to replace, it stays as well.
 - A unit that wasn't accepted and depends on a failed file is called withdrawn even if it has other
   causes. Where a prerequisite or an option has several faults behind it, the line names the first in
   catalog order, and failed files come before the rest.
