@@ -10,6 +10,8 @@ pub type Cause =
   | prerequisite(Text, Fate)
   | unmet_choice(options: List<Text>)
   | option(Text, Fate)
+  // These options' own lines were replaced by this one, to shorten the report.
+  | more_options(options: List<Text>)
   // Another unit in its circle depends on one of that department's.
   | withdrawn_circle(department: Text)
 
@@ -28,7 +30,7 @@ pub fn Cause.withdraws(self) -> Bool {
   match self {
     :file_failed(_, _) | :withdrawn_circle(_) => true
     :prerequisite(_, fate) | :option(_, fate) => fate is :withdrawn(_)
-    :not_described(_) | :unmet_choice(_) => false
+    :not_described(_) | :unmet_choice(_) | :more_options(_) => false
   }
 }
 
@@ -47,6 +49,9 @@ pub spec fn Cause.is_borne_out(self, settled: Term, code: Str) -> Bool {
       is_held_by(settled, code, other) and fate.is_borne_out(settled, other)
     :unmet_choice(options) => is_held_by_choice(settled, code, options)
     :option(other, fate) => lacks_option(settled, code, other) and fate.is_borne_out(settled, other)
+    :more_options(options) => every other in options {
+      lacks_option(settled, code, other) and owners.has(other)
+    }
     :withdrawn_circle(department) => settled.deliveries.get(department) is some(:failed(_))
   }
 }
@@ -103,8 +108,17 @@ pub spec fn has_lost(settled: Term, code: Str, option: Str) -> Bool {
 pub spec fn names_every_loss(found: [Cause], settled: Term, code: Str) -> Bool {
   every option: Text {
     if has_lost(settled, code, option) {
-      any cause in found { cause is :option(named, _) and named == option }
+      any cause in found { cause.tells_of(option) }
     }
+  }
+}
+
+// Whether it's that option's own line, or the one that replaced it.
+pub spec fn Cause.tells_of(self, option: Str) -> Bool {
+  match self {
+    :option(named, _) => named == option
+    :more_options(options) => options.has(option)
+    else => false
   }
 }
 

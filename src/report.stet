@@ -1,6 +1,7 @@
 // The rejection report.
 import ./catalog
 import ./causes { Analysis, Cause, Fate, has_lost, lost_options, names_every_loss }
+import ./shortening { shorten }
 import ./term { Term }
 
 // A narrowed unit was accepted, but lost options.
@@ -23,7 +24,7 @@ pub fn Report.of(settled: Term) -> Report {
     == settled.catalog.owners.keys().filter(code => is_reported(settled, code))
   claim every entry in result.entries { not entry.causes.is_empty() }
 
-  // A unit is called narrowed if it was accepted, and then every option that it lost has a line.
+  // A unit is called narrowed if it was accepted, and then every option that it lost is named.
   claim every entry in result.entries {
     (entry.verdict is :narrowed) == settled.admissions.turns.has(entry.code)
   }
@@ -62,12 +63,13 @@ fn is_reported(settled: Term, code: Str) -> Bool {
 
 fn entry_for(settled: Term, analysis: Analysis, code: Str) -> Entry {
   if settled.admissions.is_accepted(code) {
-    return Entry { code, verdict: :narrowed, causes: analysis.losses(settled, code) }
+    lost = analysis.losses(settled, code)
+    return Entry { code, verdict: :narrowed, causes: shorten(lost, is_withdrawn: false) }
   }
 
   found = analysis.causes(settled, code)
   verdict: Verdict = if found.any(cause => cause.withdraws()) { :withdrawn } else { :rejected }
-  Entry { code, verdict, causes: found }
+  Entry { code, verdict, causes: shorten(found, is_withdrawn: verdict is :withdrawn) }
 }
 
 // Strays have no place in the catalog, so they go by their departments' order there.
@@ -108,6 +110,7 @@ fn describe(cause: Cause, code: Str) -> Text {
     :prerequisite(other, fate) => "requires {other}, which {describe_fate(fate, other)}"
     :unmet_choice(options) => "requires {options.join(" or ")}, and none was accepted"
     :option(other, fate) => "option {other} {describe_fate(fate, other)}"
+    :more_options(options) => "{options.size} more options weren't accepted: {options.join(" ")}"
     :withdrawn_circle(department) =>
       "its circle depends on {catalog.file_name(department)}, which failed"
   }

@@ -182,15 +182,35 @@ fn College.losses(self, unit: Int) -> List<Cause> {
   found
 }
 
+fn shortened(lines: [Cause], verdict: Verdict) -> List<Cause> {
+  places = List.filled_by(lines.size, at => at)
+  counted = places.filter(at => lines[at] is :option(_, :circle | :withdrawn(_) | :rejected(_)))
+  if counted.size <= 4 { return copy lines }
+  var gone = copy counted[3..]
+  naming_files = places.filter(at => {
+    lines[at] is :prerequisite(_, :withdrawn(_)) | :option(_, :withdrawn(_)) | :withdrawn_circle(_)
+  })
+
+  if verdict is :withdrawn and naming_files.all(at => gone.has(at)) {
+    gone.retain(at => at != naming_files[0])
+  }
+
+  if gone.size == 1 { return copy lines }
+  codes = gone.filter_map(at => if lines[at] is :option(code, _) { copy code } else { none })
+  places
+    .filter(at => not gone.has(at) or gone.last() == at)
+    .map(at => if gone.has(at) { Cause.more_options(codes) } else { lines[at] })
+}
+
 fn College.entries(self) -> List<Entry> {
   var entries = List<Entry>()
   for unit in 0..@units.size {
     code = "U{unit}"
     if not @goes_through(unit) {
       verdict: Verdict = if @is_withdrawn(unit) { :withdrawn } else { :rejected }
-      entries.push(Entry { code, verdict, causes: @causes(unit) })
+      entries.push(Entry { code, verdict, causes: shortened(@causes(unit), verdict) })
     } else if not @losses(unit).is_empty() {
-      entries.push(Entry { code, verdict: :narrowed, causes: @losses(unit) })
+      entries.push(Entry { code, verdict: :narrowed, causes: shortened(@losses(unit), :narrowed) })
     }
   }
 
@@ -264,6 +284,24 @@ test "every withdrawn unit has a line that names a failed file, its own or one t
   }
 }
 
+// The options that the lines with this beginning tell of, singly or together.
+fn options_named(lines: [Text], beginning: Str) -> List<Text> {
+  var named = List<Text>()
+  for line in lines.filter_map(line => line.strip_prefix(beginning)) {
+    match line.words().list() {
+      ["option", code, ..] => named.push(code)
+      [count, "more", "options", "weren't", "accepted:", ..] => {
+        codes = line.words().list()[5..].map(code => copy code)
+        expect count.to_int() == codes.size
+        named.append(codes)
+      }
+      else => {}
+    }
+  }
+
+  named
+}
+
 // This reads both texts, and doesn't use the model's causes.
 test "the result has every choice, with its accepted options, and the report has the rest" {
   var rng = random.new(3)
@@ -283,7 +321,7 @@ test "the result has every choice, with its accepted options, and the report has
         kept = options.filter(option => college.goes_through(option))
         expected.add("  requires {kept.map(option => "U{option}").join(" or ")}\n")
         for option in options.filter(option => not kept.has(option)) {
-          expect report.any(line => line.starts_with("narrowed U{n}: option U{option} "))
+          expect options_named(report, "narrowed U{n}: ").has("U{option}")
         }
       }
     }

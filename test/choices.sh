@@ -31,6 +31,12 @@ import() {
 # printed COUNT PATTERN
 printed() { test "$(grep -c "$2" printed)" = "$1"; }
 
+# replaced BEGINNING PREFIX FIRST LAST: one line has that beginning, and then just these codes.
+replaced() {
+  { printf %s "$1"; seq -f " $2%.0f" "$3" "$4" | tr -d '\n'; echo; } > expected
+  grep "^$1" printed | cmp - expected
+}
+
 # Every option of one choice is accepted, one at a time, while the unit waits for another choice.
 import 0 '
   unit("A"); long_choice("B"); long_choice("C")
@@ -47,7 +53,9 @@ import 1 '
 grep -qx '  requires B49999' out/accepted.outline
 printed 49999 "^narrowed A: option B.* isn't in the catalog$"
 printed 1 '^withdrawn W: requires X0 or .* or X49999, and none was accepted$'
-printed 50000 '^withdrawn W: option X.* because x.outline failed$'
+printed 3 '^withdrawn W: option X.* because x.outline failed$'
+printed 3 '^withdrawn W: option X[012] '
+replaced "withdrawn W: 49997 more options weren't accepted:" X 3 49999
 
 # One unit has 50,000 choices, which are met one at a time, and another has as many that never are.
 import 1 '
