@@ -53,7 +53,7 @@ const possible_problems: List<Problem> = [
   :flawed(:half_written),
 ]
 
-fn random_college(edit rng: random.Rng) -> College {
+fn random_college(edit rng: random.Rng, max_options: Int = 4) -> College {
   size = 1 + rng.below(9)
   max_choices = rng.below(4)
   var units = List<ModelUnit>()
@@ -63,7 +63,7 @@ fn random_college(edit rng: random.Rng) -> College {
     var choices = List<List<Int>>()
     for _ in 0..rng.below(max_choices + 1) {
       var options = List<Int>()
-      for _ in 0..2 + rng.below(3) { options.push_unique(rng.below(size + 1)) }
+      for _ in 0..2 + rng.below(max_options - 1) { options.push_unique(rng.below(size + 1)) }
       if options.size > 1 { choices.push(options) }
     }
 
@@ -329,4 +329,33 @@ test "the result has every choice, with its accepted options, and the report has
     expect settled.accepted().format() == "{expected}end\n"
     expect Set.of(report).size == report.size
   }
+}
+
+test "long choices are shortened as the model says, and no option or failed file goes unnamed" {
+  var rng = random.new(4), shortened_count = 0, extra_line_count = 0
+  for _ in 0..6_000 {
+    college = random_college(edit rng, max_options: 14)
+    report = Report.of(college.import_in_random_order(edit rng))
+    expect report.entries == college.entries()
+
+    // The rest reads the text, and doesn't use the model's shortening.
+    lines = report.format().lines().map(line => copy line)
+    for entry in report.entries {
+      unit = entry.code[1..].to_int() else panic("a code is U and a number")
+      beginning = "{entry.verdict.name} {entry.code}: "
+      own = lines.filter(line => line.starts_with(beginning))
+      full = if college.goes_through(unit) { college.losses(unit) } else { college.causes(unit) }
+      options = full.filter_map(cause => if cause is :option(code, _) { copy code } else { none })
+      expect options_named(own, beginning).sorted() == options.sorted()
+      if entry.verdict is :withdrawn { expect own.any(line => line.contains(".outline")) }
+
+      if not own.any(line => line.contains(" more options ")) { continue }
+      shortened_count += 1
+      kept = own.count(line => line.contains(": option ") and not line.ends_with("the catalog"))
+      if kept > 3 { extra_line_count += 1 }
+    }
+  }
+
+  // The colleges do reach those cases.
+  expect shortened_count > 1_000 and extra_line_count > 10
 }

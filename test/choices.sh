@@ -15,10 +15,10 @@ import() {
     function list(code, department) { print code, department > "catalog" }
     function unit(code) { list(code, "m"); put("unit " code " T\n") }
     function requires(words) { put("  requires " words "\n") }
-    function long_choice(prefix,    i) {
+    function long_choice(prefix, ending,    i) {
       put("  requires " prefix 0)
       for (i = 1; i < 50000; i++) put(" or " prefix i)
-      put("\n")
+      put(ending "\n")
     }
     BEGIN { '"$2"'; put("end\n") }'
 
@@ -56,6 +56,20 @@ printed 1 '^withdrawn W: requires X0 or .* or X49999, and none was accepted$'
 printed 3 '^withdrawn W: option X.* because x.outline failed$'
 printed 3 '^withdrawn W: option X[012] '
 replaced "withdrawn W: 49997 more options weren't accepted:" X 3 49999
+
+# A narrowed unit loses 50,000 options of the catalog. A withdrawn one has them too, and only the
+# option after them is from a failed file.
+import 1 '
+  unit("A"); long_choice("R", " or K")
+  unit("W"); long_choice("R", " or X")
+  unit("K"); list("X", "x")
+  for (i = 0; i < 50000; i++) list("R" i, "m")'
+printed 4 '^narrowed A: '
+replaced "narrowed A: 49997 more options weren't accepted:" R 3 49999
+printed 6 '^withdrawn W: '
+replaced "withdrawn W: 49997 more options weren't accepted:" R 3 49999
+printed 1 '^withdrawn W: option X is withdrawn because x.outline failed$'
+grep -v '^accepted ' printed | cmp - out/report.txt
 
 # One unit has 50,000 choices, which are met one at a time, and another has as many that never are.
 import 1 '
