@@ -60,7 +60,8 @@ spec fn Fate.is_borne_out(self, settled: Term, code: Str) -> Bool {
   match self {
     :unknown => not settled.catalog.owners.has(code)
     :circle | :rejected(_) => settled.catalog.owners.has(code)
-    :withdrawn(department) => settled.deliveries.get(department) is some(:failed(_))
+    :withdrawn(department) =>
+      settled.catalog.owners.has(code) and settled.deliveries.get(department) is some(:failed(_))
   }
 }
 

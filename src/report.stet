@@ -62,6 +62,11 @@ fn is_reported(settled: Term, code: Str) -> Bool {
 }
 
 fn entry_for(settled: Term, analysis: Analysis, code: Str) -> Entry {
+  claim result.code == code
+  claim every cause in result.causes { cause.is_borne_out(settled, code) }
+  claim if result.verdict is :narrowed { names_every_loss(result.causes, settled, code) }
+  claim if result.verdict is :withdrawn { result.causes.any(cause => cause.withdraws()) }
+
   if settled.admissions.is_accepted(code) {
     lost = analysis.losses(settled, code)
     return Entry { code, verdict: :narrowed, causes: shorten(lost, is_withdrawn: false) }
