@@ -16,7 +16,6 @@ fn counted_option(cause: Cause) -> Str? {
 pub fn shorten(take found: List<Cause>, is_withdrawn: Bool) -> List<Cause> {
   // Each option keeps its line or is named once in the new one, and never both.
   claim every option: Text { times_named(result, option) == times_named(found, option) }
-
   claim every cause in found {
     if cause is :option(option, _) {
       any line in result { line.tells_of(option) }
@@ -50,11 +49,15 @@ pub fn shorten(take found: List<Cause>, is_withdrawn: Bool) -> List<Cause> {
   spec lacked_file = needs_file
   for at, cause in found {
     invariant 0 <= place <= kept.size
+
+    // How many counted lines are kept.
     invariant counted == found[..at].count(line => counted_option(line) is not none)
     invariant counted == counted_lines(found[..at]) == counted_lines(kept) + replaced.size
     invariant min(counted, 3)
       <= counted_lines(kept)
       <= if lacked_file and not needs_file { 4 } else { 3 }
+
+    // Each line so far is either kept or replaced.
     invariant every option: Text {
       times_named(kept, option) + replaced.count(named => named == option)
         == times_named(found[..at], option)
@@ -62,8 +65,6 @@ pub fn shorten(take found: List<Cause>, is_withdrawn: Bool) -> List<Cause> {
 
     invariant kept.filter(line => not is_about_known_options(line))
       == found[..at].filter(line => not is_about_known_options(line))
-    invariant needs_file == (lacked_file and not found[..at].any(line => line.withdraws()))
-    invariant if lacked_file and not needs_file { kept.any(line => line.withdraws()) }
     invariant every line in found[..at] { counted_option(line) is not none or kept.has(line) }
     invariant every line in found[..at] {
       kept.has(line) or (line is :option(option, _) and replaced.has(option))
@@ -71,6 +72,10 @@ pub fn shorten(take found: List<Cause>, is_withdrawn: Bool) -> List<Cause> {
 
     invariant every line in kept { found.has(line) }
     invariant every option in replaced { has_counted_line(found, option) }
+
+    // The first line that names a failed file is kept, if one is needed.
+    invariant needs_file == (lacked_file and not found[..at].any(line => line.withdraws()))
+    invariant if lacked_file and not needs_file { kept.any(line => line.withdraws()) }
 
     if counted_option(cause) is some(code) {
       counted += 1
