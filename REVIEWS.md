@@ -70,5 +70,7 @@ A. Run with `STET_MEMORY=256M` and `--deadline 0s --jobs 600`.
   promising to import it.
 - **Some finished files are called half written,** which points their departments at the wrong fault:
   those that end in `end # done`, that end their lines with CR alone, or that are UTF-16 with no mark.
+- **Valid outlines that don't fit in memory together end the import** with a stack trace and exit
+  status 101, which README.md doesn't list. It took 200 files of 500 KB with `STET_MEMORY=256M`.
 - **A withdrawn unit can keep five `option` lines,** where the ticket says three. That's the open
   question in NOTES.md, and the program does what's described there.
