@@ -74,3 +74,87 @@ A. Run with `STET_MEMORY=256M` and `--deadline 0s --jobs 600`.
   status 101, which README.md doesn't list. It took 200 files of 500 KB with `STET_MEMORY=256M`.
 - **A withdrawn unit can keep five `option` lines,** where the ticket says three. That's the open
   question in NOTES.md, and the program does what's described there.
+
+## 2027-01-06, a second review, of bbc3142
+The code hasn't changed since the review above, so this one looked elsewhere. Slow and failing disks
+were played by `strace -e inject`. Tried on the built program, with no fault found:
+- Eight kinds of error on a read, and 42 runs with an error aimed at a write, sync or rename in OUT,
+  which all gave the same results once run again.
+- A catalog from a late or slow pipe, and 150 runs that were signaled along with that pipe's writer.
+- Some 30 spellings of OUT and INBOX, departments such as `con` and `-x`, `nohup`, closed standard
+  streams, and 8 to 24 open files.
+- 100,000 missing departments in 256 MB (13 s), and 90 s of retries, in which memory stayed level.
+
+Real network mounts, power failures and running as a user other than root weren't tried.
+
+### Bugs, worst first
+**4. A file that's rewritten by `cp -p` can be imported as a mix of two versions.** One writer
+switches between two versions of the same size, and empties the file each time:
+
+```sh
+mkdir inbox; seq 3000 | sed 's/.*/X& a/' > catalog
+for v in old new; do (seq 3000 | sed "s/.*/unit X& $v/"; echo end) > $v; done
+touch -d yesterday old
+(while [ ! -e stop ]; do cp -p old inbox/a.outline; cp -p new inbox/a.outline; done) &
+for i in $(seq 30000); do
+  rm -rf out; outline-import catalog inbox out --deadline 10s > /dev/null 2>&1
+  cmp -s out/accepted.outline old || cmp -s out/accepted.outline new || break
+done; touch stop; cut -d' ' -f3 out/accepted.outline | uniq -c
+```
+
+- Right: every title is `old`, or every title is `new`. README.md says that emptying a file first, "as
+  `cp` does", is enough, and so does rule 4.
+- Seen: 592 units titled `new`, one titled `ned`, and 2,407 titled `old`, with exit status 0. It's
+  rare, and took constant rewriting on a busy machine: 2 runs in 18,000. With 600 departments' files
+  linked to the one that's rewritten, 8 runs of 20 saved a mixed copy, and 12 of 20 if both versions
+  had the same date. With plain `cp`, none of 20 did.
+
+**5. A stall in OUT withdraws units whose files are whole.** This does the harm of bug 2, but nobody
+suspends the worker. Give 40 departments a valid file each, and make one rename in OUT take 31 s:
+
+```sh
+strace -f -o /dev/null -e trace=renameat -e inject=renameat:delay_enter=31s:when=8 \
+  outline-import catalog inbox out --deadline 0s
+```
+
+- Right: all 40 are accepted. INBOX was never slow (rule 5), and NOTES.md says that if OUT hangs, the
+  worker waits for it.
+- Seen: in each of 5 runs, with `when` from 4 to 20, 1 to 6 units were lost, as in `withdrawn U9:
+  d9.outline is unreadable (no answer in 30s)`, and the import was final. As in bug 2, the stall has
+  to fall in a file's last read.
+
+**6. Files whose reads stay hung can end the whole import.** Give 50 departments a valid file each,
+and make every read of 40 of them hang, by `strace -f`, with `-P FILE` for each and `-e trace=preadv2
+-e inject=preadv2:delay_enter=520s`. Run with `ulimit -n 1024` and `--jobs 50`.
+
+- Right: at the deadline, the 10 are accepted and the 40 are withdrawn, and it exits with 1 (rules 2
+  and 5). That's well within the eighth of its open files that NOTES.md allows for reads.
+- Seen: its open files grew until, after 397 s, it said `inbox: too many files are open` and exited
+  with 3, leaving no result or report. README.md lists that status, but here the hung files alone
+  brought it about. The default `--jobs` failed likewise in 41 s with `--read-timeout 200ms`, and
+  just one hung file did in 139 s with `ulimit -n 64` and `--read-timeout 1s`. It takes a low hard
+  limit: with only the soft one at 1,024, the run finished, having held 2,299 files open.
+
+**7. An import that never began is said to have finished.** With any valid catalog and inbox, run
+`mkdir out; outline-import catalog inbox out > out/report.txt`.
+
+- Right: it imports, or says that `report.txt` isn't from this import, as it does of a stray
+  `accepted.outline`.
+- Seen: `this import has finished: see out/report.txt`, then and on the next run. That file is empty,
+  which reads as nothing rejected, but nothing was imported. The exit status is 2.
+
+### Gaps for the owner to decide
+- **A file with a second `end` can be imported while it's half written.** A department puts `end`
+  after each unit, or joins two outlines. If it's read after `unit A Art\nend\n`, A is accepted and
+  the report says `rejected B: m.outline doesn't describe it`. Read a second later, the file is invalid
+  and both are withdrawn. The worker can't tell, so should rules 4 and 11 give this limit?
+- **What follows a title can silently become part of it.** `unit A Art # ask Kim first` keeps the
+  comment in the title. If U+2028, which some editors show as a line break, comes between `unit B Bio`
+  and `requires Z`, B is accepted with no prerequisite. Both exit with 0.
+- **The worker's own lack of memory is blamed on a department.** If the system answers a file's last
+  reads with ENOMEM, it's withdrawn as `unreadable (the system reported an error)`, and that's final.
+  A lack of open files exits with 3 instead, and can be picked up again.
+- **A near miss in a file's name gets no hint.** With `C.outline` in INBOX, the report only says that
+  `c.outline is missing`.
+- **A department's name of 248 letters ends the whole import** with status 3, since no file can have
+  its name. The catalog isn't refused for it. One of 247 works.
