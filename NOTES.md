@@ -1,9 +1,7 @@
 # Notes
 
 ## Open questions about the spec
-- Should a withdrawn unit always name a failed file, even when its options are shortened? The ticket
-  that shortens them keeps just the first three, but the only line that names such a file can come
-  later. Rule 8 was put first, so that line stays too (see "Other rules").
+None.
 
 ## Rules that must always hold
 1. A unit is accepted exactly when its own department describes it, its plain prerequisites are
