@@ -1053,6 +1053,28 @@ test "two workers can't share an import" {
   })
 }
 
+// Changes files as another program on the worker's machine would.
+fn as_another_program(work: fn() fails io.Error) {
+  main_host().run_function(() => work() catch e { panic("{e}") })
+}
+
+const displaced = "outline-import: this import can't go on: out is no longer its folder\n"
+
+test "a forgotten worker doesn't overwrite the import that was run in its place" {
+  with_college(() => {
+    deliver([:art, :math, :chemistry])
+    write_file("wrong", "ART1 art\nMATH1 typo\n")
+    forgotten = start_command("wrong inbox out --deadline 3s")
+    wait(1s)
+    as_another_program(() => io.remove_tree("out"))
+    expect run_command("catalog inbox out --deadline 0s").exit_code == 1
+    exit_code = forgotten.wait_for_exit(3s)
+    expect read_file("out/accepted.outline") == accepted_without_physics
+    expect exit_code == 3 and forgotten.stdout() == "accepted ART1\n"
+    expect forgotten.stderr().ends_with(displaced)
+  })
+}
+
 test "the results are kept apart from the inputs" {
   with_college(() => {
     for out in ["inbox", "inbox/out", "."] {
