@@ -1075,6 +1075,97 @@ test "a forgotten worker doesn't overwrite the import that was run in its place"
   })
 }
 
+type Displacement = removed | moved | relinked
+
+// Gives the worker a folder that can lose its name in this way.
+fn prepare_out(how: Displacement) {
+  as_another_program(() => if how is :relinked {
+    io.make_folders("first")
+    file_details.make_symlink("first", "out")
+  } else {
+    io.make_folders("out")
+  })
+}
+
+// Takes OUT's name from its folder, and gives it to the folder "next" if there's one.
+fn displace_out(how: Displacement) {
+  as_another_program(() => {
+    if how is :moved { io.rename("out", "first") } else { io.remove_tree("out") }
+    if io.exists("next") {
+      if how is :relinked {
+        file_details.make_symlink("next", "out")
+      } else {
+        io.rename("next", "out")
+      }
+    }
+  })
+}
+
+// Each name below the folder, with the identity, the size and the date of what has it.
+fn entries_below(folder: Path) -> List<(Text, io.Stat)> {
+  main_host().run_function(() => {
+    entries = io.walk(folder, _ => true) catch e { panic("{e}") }
+    entries.map(entry => (entry.name, entry.stat))
+  })
+}
+
+test "whenever and however another import gets OUT's name, the worker leaves it alone" {
+  how = each(Displacement.all)
+  with_college(() => {
+    deliver([:art, :math])
+    write_file("other", "MATH1 math\n")
+    expect run_command("other inbox next").exit_code == 1
+    theirs = entries_below("next")
+    prepare_out(how)
+    write_file("catalog", "ART1 art\nPHYS1 physics\n")
+    operation = each(1..=max_operations)
+    process = start_command("catalog inbox out --deadline 0s")
+    (exit_code, had_saved_report) = sim.pause_at_file_operation(
+      operation,
+      1m,
+      () => process.wait_for_exit(1m),
+      _ => {
+        has_saved_report = read_file("out/report.txt") is not none
+        displace_out(how)
+        has_saved_report
+      },
+    )
+
+    if operation == max_operations { expect had_saved_report is none }  // So none was left out.
+    if had_saved_report is none { return }
+    expect entries_below("out") == theirs
+    if exit_code == 1 {
+      expect had_saved_report == true
+    } else if exit_code == 2 {  // It hadn't begun, so the other import is the one that it found.
+      expect process.stdout() == "" and process.stderr().contains("this import has finished")
+    } else {
+      expect exit_code == 3 and process.stderr() == displaced
+      expect printed_report(process.stdout()) == ""
+    }
+  })
+}
+
+test "a worker that has lost OUT stops at a late file, and saves no copy of it" {
+  (how, has_successor) = (each(Displacement.all), each(true, false))
+  with_college(() => {
+    prepare_out(how)
+    deliver([:art])
+    process = start_import()
+    wait(1s)
+    if has_successor { as_another_program(() => io.make_folders("next/received")) }
+    displace_out(how)
+    deliver([:math])
+    expect process.wait_for_exit(6s) == 3
+    expect process.stdout() == "accepted ART1\n" and process.stderr().ends_with(displaced)
+    expect read_file("first/received/math.outline") is none
+    if has_successor {
+      expect entries_below("out").map(entry => entry.0) == ["received"]
+    } else {
+      as_another_program(() => expect not io.exists("out"))
+    }
+  })
+}
+
 test "the results are kept apart from the inputs" {
   with_college(() => {
     for out in ["inbox", "inbox/out", "."] {
