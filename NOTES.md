@@ -24,6 +24,7 @@ None.
     the run was interrupted.
 12. Shortening loses no option. Each keeps its line or is named once in its unit's `more options`
     line, and never both. A line that says an option `isn't in the catalog` always stays.
+13. No worker changes another import's files.
 
 ## Other rules
 - The first whole, valid version of a file is the one that's imported. Later changes to it are
@@ -90,4 +91,7 @@ None.
   has `received` or `accepted.outline` but no `catalog.txt`.
 - If a signal or a failed print comes once the report is saved, the import has still finished. The
   worker says that it stopped or failed, and the next run points to the report.
+- A worker that loses OUT during a save finishes that save in its own folder, wherever that now is.
+  If that was the report, it isn't printed, but the import in that folder has finished.
+- OUT may be a link, but no link inside it is followed.
 - If OUT hangs later, the worker waits for it. A signal then ends it after 10 s, as a crash would.

@@ -10,7 +10,7 @@ import system
 import tasks
 import ./catalog { Catalog }
 import ./inbox { Inbox, Stopped }
-import ./records { Records, Refusal }
+import ./records { Displaced, Records, Refusal }
 import ./report { Report }
 import ./worker
 
@@ -117,6 +117,7 @@ fn run_to_exit_code(options: Options) -> u8 {
     match e {
       Refusal(refusal) if not tasks.is_canceled() => complain(2, refusal.message)
       io.Error(error) if not tasks.is_canceled() => complain(3, error.unquoted())
+      Displaced(out) => complain(3, "this import can't go on: {out.path} is no longer its folder")
       // A stop also makes the calls on files fail, which isn't worth reporting.
       Refusal(_) | io.Error(_) | Stopped(_) =>
         complain(3, "stopped: run the same command to pick up again")

@@ -1125,7 +1125,8 @@ test "whenever and however another import gets OUT's name, the worker leaves it 
       1m,
       () => process.wait_for_exit(1m),
       _ => {
-        has_saved_report = read_file("out/report.txt") is not none
+        own_folder = if how is :relinked { "first" } else { "out" }  // `read_file` follows no link.
+        has_saved_report = read_file("{own_folder}/report.txt") is not none
         displace_out(how)
         has_saved_report
       },

@@ -13,81 +13,122 @@ import ./outline { Outline }
 // The import can't begin until the registrar changes something.
 pub data Refusal { message: Text }
 
-// The system releases the lock however the process ends, so it's never left stale.
-pub type Records { folder: Path, _lock: io.Lock }
+// The path that the import was given no longer leads to its folder.
+pub data Displaced { path: Text }
+
+const catalog_file = "catalog.txt"
+const copies_folder = "received"
+const accepted_file = "accepted.outline"
+const report_file = "report.txt"
+
+// Files are only reached through `folder`, since `path` may come to name another import's. The
+// system releases the lock however the process ends, so it's never left stale.
+pub type Records { path: Path, folder: io.Folder, _lock: io.Lock }
 
 // Begins an import of this catalog, or picks up the one that was interrupted.
-pub fn Records.open(folder: Path, units: Catalog) -> Records {
+pub fn Records.open(path: Path, units: Catalog) -> Records {
   // What an earlier run left there is on the disk for good before this one can rely on it.
-  claim if succeeds { io.sync_tree(folder) returned _ and result.folder == folder }
-
-  io.make_folders(folder)
-  lock = io.lock("{folder}/", 0s) catch io.Error { reason: :busy, .. } {
-    fail Refusal { message: "another import is running in {folder.display()}" }
-  }
-
-  // A run that was killed may have left files that a power failure would still lose.
-  io.sync_tree(folder)
-
-  records = Records { folder, _lock: lock }
-  if io.exists(records.report_file()) {
-    fail Refusal {
-      message: "this import has finished: see {records.report_file().display()}, or name a new folder",
+  claim if succeeds {
+    any io.Folder.sync_tree(folder, below) returned _ {
+      identical(folder, result.folder) and below == ""
     }
   }
 
-  records.keep_catalog(units)
-  io.make_folders(records.copies_folder())
+  folder = io.Folder.open_or_create(path)
+  lock = folder.lock(0s) catch io.Error { reason: :busy, .. } {
+    fail Refusal { message: "another import is running in {path.display()}" }
+  }
+
+  records = Records { path, folder, _lock: lock }
+  records.while_in_place(() => {
+    // A run that was killed may have left files that a power failure would still lose.
+    records.folder.sync_tree()
+    records.check_unfinished()
+    records.keep_catalog(units)
+    records.folder.make_folders(copies_folder)
+  })
+
   records
+}
+
+// Makes a change in the folder, and fails if it has lost its name before or during that.
+fn Records.while_in_place<E>(self, change: fn() fails E) {
+  @check_in_place()
+  change() catch e {
+    @check_in_place()  // If the folder was removed, that's why the change failed.
+    fail e
+  }
+
+  @check_in_place()
+}
+
+// While the folder is held open, no new one can be given its identity, even once it's removed.
+fn Records.check_in_place(self) {
+  if (io.stat(@path), @folder.stat()) is (some(named), some(own)) and named.is_same_file(own) {
+    return
+  }
+
+  fail Displaced { path: @path.display() }
+}
+
+fn Records.check_unfinished(self) {
+  if @folder.exists(report_file) {
+    fail Refusal {
+      message: "this import has finished: see {@folder.name_of(report_file)}, or name a new folder",
+    }
+  }
 }
 
 // With another catalog, the copies might be another term's, or an accepted unit might be lost.
 fn Records.keep_catalog(self, units: Catalog) {
-  file: Path = "{@folder}/catalog.txt"
   listing = units.format()
-  if not io.exists(file) {
+  if not @folder.exists(catalog_file) {
     @check_unused()
-    io.save(file, listing)
-  } else if io.read(file) != listing.bytes {
+    @folder.save(catalog_file, listing)
+  } else if @folder.read(catalog_file) != listing.bytes {
+    file = @folder.name_of(catalog_file)
     fail Refusal {
-      message: "this import began with another catalog: see {file.display()}, or name a new folder",
+      message: "this import began with another catalog: see {file}, or name a new folder",
     }
   }
 }
 
 // An import saves its catalog first, so anything that's there ahead of it isn't the import's own.
 fn Records.check_unused(self) {
-  for path in [@copies_folder(), @accepted_file()] {
-    if io.exists(path) {
+  for name in [copies_folder, accepted_file] {
+    if @folder.exists(name) {
       fail Refusal {
-        message: "{path.display()} isn't from this import: move it, or name a new folder",
+        message: "{@folder.name_of(name)} isn't from this import: move it, or name a new folder",
       }
     }
   }
 }
 
-fn Records.copies_folder(self) -> Path { "{@folder}/received" }
-
-fn Records.copy_of(self, department: Str) -> Path {
-  "{@copies_folder()}/{catalog.file_name(department)}"
-}
+fn copy_of(department: Str) -> Text { "{copies_folder}/{catalog.file_name(department)}" }
 
 // Whether the file has been saved in a way that survives a power failure.
-spec fn is_saved_for_good(file: Path, contents: [u8]) -> Bool {
-  any io.save(path, saved, durable) returned _ { path == file and saved == contents and durable }
+spec fn is_saved_for_good(file: Str, contents: [u8]) -> Bool {
+  any io.Folder.save(_, name, saved, _, durable) returned _ {
+    name == file and saved == contents and durable
+  }
 }
 
 pub fn Records.save_outline(self, department: Str, described: Outline) {
-  claim if succeeds { is_saved_for_good(@copy_of(department), described.format()) }
+  claim if succeeds { is_saved_for_good(copy_of(department), described.format()) }
 
-  io.save(@copy_of(department), described.format())
+  // The only change is a save in the folder that was opened, whichever has its name by now.
+  claim never uses files except [files.read, io.Folder.save]
+  claim before io.Folder.save(folder, _, _, _, _) { identical(folder, @folder) }
+
+  @while_in_place(() => @folder.save(copy_of(department), described.format()))
 }
 
 // Returns the outline that an earlier run received from this department, if there's one.
 pub fn Records.load_outline(self, department: Str) -> Outline? {
   claim if succeeds and result is some(described) {
-    any io.read(path, _) returned bytes {
-      path == @copy_of(department)
+    any io.Folder.read(folder, name, _) returned bytes {
+      identical(folder, @folder)
+        and name == copy_of(department)
         and outline.parse(bytes) returns whole
         and identical(whole, described)
     }
@@ -95,27 +136,30 @@ pub fn Records.load_outline(self, department: Str) -> Outline? {
 
   // A copy that can't be read is never passed over, since its units may have been announced.
   claim if succeeds and result is none {
-    any io.read(path, _) failed error { path == @copy_of(department) and error.reason is :missing }
+    any io.Folder.read(folder, name, _) failed error {
+      identical(folder, @folder) and name == copy_of(department) and error.reason is :missing
+    }
   }
 
-  file = @copy_of(department)
-  contents = io.read(file) catch io.Error { reason: :missing, .. } { return none }
+  name = copy_of(department)
+  contents = @folder.read(name) catch io.Error { reason: :missing, .. } { return none }
   outline.parse(contents) catch _ {
-    fail Refusal { message: "{file.display()} is damaged: remove it, or name a new folder" }
+    fail Refusal { message: "{@folder.name_of(name)} is damaged: remove it, or name a new folder" }
   }
 }
 
-fn Records.accepted_file(self) -> Path { "{@folder}/accepted.outline" }
-fn Records.report_file(self) -> Path { "{@folder}/report.txt" }
-
 pub fn Records.finish(self, accepted: Outline, report: Str) {
-  claim if succeeds { is_saved_for_good(@report_file(), report) }
+  claim if succeeds { is_saved_for_good(report_file, report) }
 
   // The report marks the import as finished, so nothing is saved ahead of the accepted units.
-  claim before io.save(file, _, _) {
-    file == @accepted_file() or is_saved_for_good(@accepted_file(), accepted.format())
+  claim before io.Folder.save(_, name, _, _, _) {
+    name == accepted_file or is_saved_for_good(accepted_file, accepted.format())
   }
 
-  io.save(@accepted_file(), accepted.format())
-  io.save(@report_file(), report)
+  // The only changes are saves in the folder that was opened, whichever has its name by now.
+  claim never uses files except [files.read, io.Folder.save]
+  claim before io.Folder.save(folder, _, _, _, _) { identical(folder, @folder) }
+
+  @while_in_place(() => @folder.save(accepted_file, accepted.format()))
+  @while_in_place(() => @folder.save(report_file, report))
 }
