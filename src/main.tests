@@ -2,6 +2,7 @@
 import file_details
 import io
 import sim
+import system { FileTime }
 import tasks
 import unix
 import server/scenarios {
@@ -254,9 +255,42 @@ test "a file that's rewritten at any file operation is imported as one version o
 
     expect exit_code == 0
     if operation == max_operations { expect rewritten is none }  // So no operation was left out.
-    expect ["Old", "New"].any(
-      title => read_file("out/accepted.outline") == "unit MATH1 {title}\nunit MATH2 {title}\nend\n"
+    expect_one_version()
+  })
+}
+
+// Gives math's file the same date every time, as `cp -p` does with versions of one date.
+fn put_back_date() {
+  date = FileTime.from_seconds(1_700_000_000)
+  as_another_program(() => file_details.set_times("inbox/math.outline", date, date))
+}
+
+fn expect_one_version() {
+  expect ["Old", "New"].any(
+    title => read_file("out/accepted.outline") == "unit MATH1 {title}\nunit MATH2 {title}\nend\n"
+  )
+}
+
+test "two versions of the same size and date aren't mixed" {
+  with_college(() => {
+    write_file("catalog", "MATH1 math\nMATH2 math\n")
+    write_file(Department.math.path(), long_outline("Old", "end\n"))
+    put_back_date()
+    operation = each(1..=max_operations)
+    process = start_command("catalog inbox out --deadline 0s")
+    (exit_code, rewritten) = sim.pause_at_file_operation(
+      operation,
+      1m,
+      () => process.wait_for_exit(1m),
+      _ => {
+        rewrite_math(long_outline("New", "end\n"))
+        put_back_date()
+      },
     )
+
+    expect exit_code == 0
+    if operation == max_operations { expect rewritten is none }  // So no operation was left out.
+    expect_one_version()
   })
 }
 
