@@ -294,6 +294,34 @@ test "two versions of the same size and date aren't mixed" {
   })
 }
 
+// What a department does to its file, after a pause of so many milliseconds.
+type Rewrite { pause: Milliseconds, is_new: Bool, is_longer: Bool, keeps_date: Bool }
+type Milliseconds = Int where 0 <= it <= 20
+
+test "however a department switches between versions, one of them is imported" (
+  rewrites: [Rewrite; 6],
+) {
+  with_college(() => {
+    write_file("catalog", "MATH1 math\nMATH2 math\n")
+    write_file(Department.math.path(), long_outline("Old", "end\n"))
+    put_back_date()
+    (result, _) = simulate(
+      only: [],
+      () => tasks.all(
+        () => run_import(),
+        () => for rewrite in rewrites {
+          wait(1ms * rewrite.pause)
+          title = if rewrite.is_new { "New" } else { "Old" }
+          rewrite_math(long_outline(title, if rewrite.is_longer { "end\n#" } else { "end\n" }))
+          if rewrite.keeps_date { put_back_date() }
+        },
+      ),
+    )
+    expect result.exit_code == 0
+    expect_one_version()
+  })
+}
+
 test "an unreadable file is tried again until the deadline" {
   is_mended = each(true, false)
   with_college(() => {
