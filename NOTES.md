@@ -25,6 +25,8 @@ None.
 12. Shortening loses no option. Each keeps its line or is named once in its unit's `more options`
     line, and never both. A line that says an option `isn't in the catalog` always stays.
 13. No worker changes another import's files.
+14. Each imported outline is one version that its department wrote, within the limits that README.md
+    gives.
 
 ## Other rules
 - The first whole, valid version of a file is the one that's imported. Later changes to it are
@@ -80,6 +82,8 @@ None.
 - A link, a pipe, a folder, or a file over 1/512 of the worker's memory is unreadable. That's 2 MB
   for each GB that the machine, its container or `STET_MEMORY` gives it. The valid outlines also have
   to fit in memory together.
+- If a file changes during a read, the attempt starts again, up to four times. One whose bytes still
+  differ from read to read is then unreadable, as for a system error.
 - Whatever `--jobs` says, it reads no more files at once than an eighth of its limit on open files.
 - After the deadline, a system error is tried twice more, 0.1 s apart, in case it passes.
 - A read that hangs, or finds its file busy, takes up one of `--jobs` until `--read-timeout`, so a

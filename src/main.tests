@@ -271,7 +271,8 @@ fn expect_one_version() {
   )
 }
 
-test "two versions of the same size and date aren't mixed" {
+test "two versions of the same date aren't mixed, even if they have the same size" {
+  new_ending = each("end\n", "# Longer\nend\n")
   with_college(() => {
     write_file("catalog", "MATH1 math\nMATH2 math\n")
     write_file(Department.math.path(), long_outline("Old", "end\n"))
@@ -283,7 +284,7 @@ test "two versions of the same size and date aren't mixed" {
       1m,
       () => process.wait_for_exit(1m),
       _ => {
-        rewrite_math(long_outline("New", "end\n"))
+        rewrite_math(long_outline("New", new_ending))
         put_back_date()
       },
     )
