@@ -1061,6 +1061,20 @@ test "by default, the deadline is 10 minutes and a read may take 30 s" {
   })
 }
 
+test "a whole file isn't withdrawn because the worker was suspended during its last read" {
+  with_college(() => {
+    deliver(Department.all)
+    set_disk_fault(:stalled(Department.math.path()))  // This only keeps the read under way.
+    process = start_command("catalog inbox out --deadline 0s")
+    wait(1s)
+    process.signal(:stop)
+    set_disk_fault(:ok)
+    wait(31s)
+    process.signal(:cont)
+    expect process.wait_for_exit(1s) == 0
+  })
+}
+
 test "no more files are read at once than --jobs allows" {
   with_college(() => {
     write_file("catalog", "ART1 art\nMATH1 math\nPHYS1 physics\n")
