@@ -1075,6 +1075,41 @@ test "a whole file isn't withdrawn because the worker was suspended during its l
   })
 }
 
+// The first operation reads the catalog. That has the system's own time limit, and if it runs out,
+// the worker only refuses to start.
+test "a suspension at any later file operation changes nothing, even in the checks at the start" {
+  with_college(() => {
+    deliver([:art, :math, :chemistry])
+    operation = each(2..=max_operations)
+    process = start_command("catalog inbox out --deadline 0s")
+    (exit_code, suspended) =
+      sim.pause_at_file_operation(operation, 2h, () => process.wait_for_exit(2h), _ => wait(1h))
+    if operation == max_operations { expect suspended is none }  // So no operation was left out.
+    expect exit_code == 1 and read_file("out/report.txt") == report_without_physics
+  })
+}
+
+test "however often the worker is suspended, a file gets --read-timeout of its running time" {
+  (suspensions, answers) = (each(1, 2, 10), each(true, false))
+  with_college(() => {
+    deliver(Department.all)
+    set_disk_fault(:stalled(Department.math.path()))
+    process = start_command("catalog inbox out --deadline 0s")
+    for _ in 0..suspensions {
+      wait(20s / suspensions)
+      process.signal(:stop)
+      wait(31s)
+      process.signal(:cont)
+    }
+
+    expect process.wait_for_exit(1s) is none
+    if answers { set_disk_fault(:ok) }
+    expect process.wait_for_exit(10s) == if answers { 0 } else { 1 }
+    expect printed_report(process.stdout())
+      == if answers { "" } else { report_without_math("is unreadable (no answer in 30s)") }
+  })
+}
+
 test "no more files are read at once than --jobs allows" {
   with_college(() => {
     write_file("catalog", "ART1 art\nMATH1 math\nPHYS1 physics\n")
