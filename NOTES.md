@@ -27,6 +27,7 @@ None.
 13. No worker changes another import's files.
 14. Each imported outline is one version that its department wrote, within the limits that README.md
     gives.
+15. A whole file that answers isn't withdrawn for the worker's own delay, or for other files' hanging.
 
 ## Other rules
 - The first whole, valid version of a file is the one that's imported. Later changes to it are
@@ -99,3 +100,5 @@ None.
   If that was the report, it isn't printed, but the import in that folder has finished.
 - OUT may be a link, but no link inside it is followed.
 - If OUT hangs later, the worker waits for it. A signal then ends it after 10 s, as a crash would.
+- A hold-up of over 30 s during a read of the catalog, or a call in OUT, may make that call fail. The
+  worker then refuses to start or exits with 3, and no unit is lost.

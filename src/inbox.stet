@@ -8,6 +8,7 @@ import tasks
 import ./catalog
 import ./outline
 import ./term { Delivery, Problem }
+import ./watchdog
 
 // The worker was asked to stop. That says nothing about any department's file.
 pub data Stopped {}
@@ -59,7 +60,7 @@ pub fn Inbox.read(self, department: Str) -> Delivery {
 
   claim before io.Folder.open_to_read(path) { path == @folder }
 
-  contents = tasks.limit_waits(@read_timeout, () => @read_file(department)) catch e {
+  contents = @read_file(department) catch e {
     if tasks.is_canceled() { fail Stopped {} }
     return :failed(match e {
       Problem(problem) => problem
@@ -76,11 +77,10 @@ pub fn Inbox.read(self, department: Str) -> Delivery {
   :received(parsed else fail Stopped {})
 }
 
-// Another thread does the reading, so a file on a mount that has hung holds up only this task. A
-// Folder follows no links, so a department can't have the worker read a file outside the inbox.
+// A Folder follows no links, so a department can't have the worker read a file outside the inbox.
 fn Inbox.read_file(self, department: Str) -> List<u8> {
   max_bytes = largest_file()
-  cores.without_blocking(() => {
+  watchdog.limit(@read_timeout, () => {
     folder = io.Folder.open_to_read(@folder) catch e {
       if e.reason is :too_many { fail e }
       fail Problem.unreadable("the inbox can't be opened: {e.reason}")

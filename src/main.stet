@@ -12,6 +12,7 @@ import ./catalog { Catalog }
 import ./inbox { Inbox, Stopped }
 import ./records { Displaced, Records, Refusal }
 import ./report { Report }
+import ./watchdog
 import ./worker
 
 // Only Records changes files, and the limits in package.stet keep it to OUT.
@@ -48,7 +49,7 @@ fn read_catalog(options: Options) -> Catalog {
 
 // Runs a check of the paths that `what` names, and refuses to start if their mount has hung.
 fn check_in_time<E>(what: Str, timeout: Duration, check: concurrent fn() fails E) {
-  tasks.limit_waits(timeout, () => cores.without_blocking(check)) catch cores.Interrupted(_) {
+  watchdog.limit(timeout, check) catch cores.Interrupted(_) {
     fail Refusal { message: "{what}: no answer in {timeout}" }
   }
 }

@@ -1075,9 +1075,9 @@ test "a whole file isn't withdrawn because the worker was suspended during its l
   })
 }
 
-// The first operation reads the catalog. That has the system's own time limit, and if it runs out,
-// the worker only refuses to start.
-test "a suspension at any later file operation changes nothing, even in the checks at the start" {
+// The runtime has a time limit of its own for the first operation, which reads the catalog, and for
+// some in OUT. If one runs out, the worker refuses to start or stops, as for any error there.
+test "a suspension at any later file operation costs no unit, and fails no check at the start" {
   with_college(() => {
     deliver([:art, :math, :chemistry])
     operation = each(2..=max_operations)
@@ -1085,7 +1085,10 @@ test "a suspension at any later file operation changes nothing, even in the chec
     (exit_code, suspended) =
       sim.pause_at_file_operation(operation, 2h, () => process.wait_for_exit(2h), _ => wait(1h))
     if operation == max_operations { expect suspended is none }  // So no operation was left out.
-    expect exit_code == 1 and read_file("out/report.txt") == report_without_physics
+    has_failed_in_out = process.stderr().starts_with("outline-import: out")
+    expect exit_code == if has_failed_in_out { 3 } else { 1 }
+    finish_import()
+    expect read_file("out/report.txt") == report_without_physics
   })
 }
 

@@ -83,7 +83,7 @@ fn fetch(job: Job, department: Str) -> Delivery {
 
   var retries = retry.Retries.new(job.deadline), last_problem: Problem? = none
   loop {
-    began = Clock.monotonic()
+    began = time_before_attempt()
     delivery = attempt(job, department)
     :failed(problem) = delivery else return delivery
     is_system_error = problem is :unreadable(_)
@@ -98,9 +98,16 @@ fn fetch(job: Job, department: Str) -> Delivery {
   }
 }
 
+// This has a name so that a claim can tell it from the watchdog's looks at the clock during a read.
+fn time_before_attempt() -> MonotonicTime {
+  claim last Clock.monotonic() returned now and now == result
+
+  Clock.monotonic()
+}
+
 // Whether no read has begun since the clock was seen to have reached this time.
 spec fn every_read_began_before(time: MonotonicTime) -> Bool {
-  after Clock.monotonic() returned now { now < time or Inbox.read never called }
+  after time_before_attempt() returned now { now < time or Inbox.read never called }
 }
 
 // The save is made under the read's permit too, which limits how many files are open.
