@@ -6,23 +6,31 @@ strace -o /dev/null true || { echo "it needs strace" > "$SKIP_FILE"; exit 0; }
 
 # make_college FOLDER COUNT: goes to a new folder, in which so many departments have a whole file.
 make_college() {
-  mkdir -p "$1/inbox"
+  mkdir -p "$1/hanging"
   cd "$1"
+  ln -s hanging inbox
   for i in $(seq "$2"); do
     echo "U$i d$i" >> catalog
     printf 'unit U%s Title\nend\n' "$i" > "inbox/d$i.outline"
   done
 }
 
-# run_import LIMIT HUNG CALLS OPTION...: those calls hang on the first HUNG files, for the whole run.
+# mend_after SECONDS: from then on, new calls are answered, though those that hung still hang.
+mend_after() {
+  cp -r hanging mended
+  ln -s mended next
+  { sleep "$1"; mv -T next inbox; } &
+}
+
+# run_import LIMIT HUNG CALLS TIME OPTION...: those calls hang so long on the first HUNG files.
 run_import() {
-  limit=$1 calls=$3
-  paths=$(seq "$2" | sed "s|.*|-P $(pwd -P)/inbox/d&.outline|")
-  shift 3
+  limit=$1 calls=$3 time=$4
+  paths=$(seq "$2" | sed "s|.*|-P $(pwd -P)/hanging/d&.outline|")
+  shift 4
   code=0
   (
     ulimit -n "$limit"
-    exec strace -f -o /dev/null $paths -e trace="$calls" -e inject="$calls":delay_enter=25s \
+    exec strace -f -o /dev/null $paths -e trace="$calls" -e inject="$calls:delay_enter=$time" \
       "$PROGRAM" catalog inbox out --read-timeout 500ms "$@"
   ) > printed 2> log || code=$?
 }
@@ -36,6 +44,41 @@ expect_withdrawn() {
 
 reads=read,pread64,preadv,preadv2
 
-make_college forty 50
-run_import 320 40 $reads --jobs 50 --deadline 10s
-expect_withdrawn 40
+# An eighth of the limit may hang, in any call, with any number of jobs.
+hang_to_the_end() {
+  make_college "$1-$2-$3" $(($1 / 8 + 10))
+  run_import "$1" $(($1 / 8)) "$2" 30s --jobs "$3" --deadline 15s
+  expect_withdrawn $(($1 / 8))
+}
+
+# Files that answer again are imported, even though there was no room to try them meanwhile.
+answer_by_the_deadline() {
+  make_college by_the_deadline 18
+  mend_after 12
+  run_import 64 8 $reads 30s --deadline 15s
+  expect_withdrawn 0
+}
+
+# answer_early LIMIT TIME: while there's room, or once there is again, that needs no deadline.
+answer_early() {
+  make_college "early-$1" 18
+  mend_after 2
+  began=$(date +%s)
+  run_import "$1" 8 $reads "$2" --deadline 50s
+  expect_withdrawn 0
+  test $(($(date -r out/report.txt +%s) - began)) -lt 25 || { echo "$PWD: too late"; exit 1; }
+}
+
+# strace sits out each hang, so the cases run side by side.
+start() { "$@" & cases="$cases $!"; }
+start hang_to_the_end 320 $reads 50
+start hang_to_the_end 64 $reads 50
+start hang_to_the_end 64 $reads 2
+start hang_to_the_end 64 /stat 50
+start answer_by_the_deadline
+start answer_early 1024 30s
+start answer_early 64 5s
+
+failed=0
+for pid in $cases; do wait "$pid" || failed=1; done
+exit $failed
