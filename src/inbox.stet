@@ -77,16 +77,10 @@ pub fn Inbox.read(self, department: Str) -> Delivery {
   :received(parsed else fail Stopped {})
 }
 
-// A Folder follows no links, so a department can't have the worker read a file outside the inbox.
 fn Inbox.read_file(self, department: Str) -> List<u8> {
   max_bytes = largest_file()
   watchdog.limit(@read_timeout, () => {
-    folder = io.Folder.open_to_read(@folder) catch e {
-      if e.reason is :too_many { fail e }
-      fail Problem.unreadable("the inbox can't be opened: {e.reason}")
-    }
-
-    read_patiently(folder, catalog.file_name(department), max_bytes) catch e {
+    @read_patiently(catalog.file_name(department), max_bytes) catch io.Error(e) {
       if e.reason is :too_many { fail e }
       fail if e.reason is :missing { Problem.missing } else { Problem.unreadable("{e.reason}") }
     }
@@ -97,13 +91,24 @@ const pause_when_busy = 100ms
 
 // A file that's busy hasn't answered yet. That's a hang and not a system error, so this asks again
 // until the attempt's time is up.
-fn read_patiently(folder: io.Folder, name: Str, max_bytes: Int) -> List<u8> {
+fn Inbox.read_patiently(self, name: Str, max_bytes: Int) -> List<u8> {
   loop {
-    return read_one_version(folder.open(name), max_bytes) catch e {
+    return read_one_version(@open(name), max_bytes) catch io.Error(e) {
       if e.reason is :busy and tasks.sleep(pause_when_busy) is :woke { continue }
       fail e
     }
   }
+}
+
+// A Folder follows no links, so a department can't have the worker read a file outside the inbox.
+// It's closed before the read, since one that hangs keeps all of its files open.
+fn Inbox.open(self, name: Str) -> io.File {
+  folder = io.Folder.open_to_read(@folder) catch e {
+    if e.reason is :too_many { fail e }
+    fail Problem.unreadable("the inbox can't be opened: {e.reason}")
+  }
+
+  folder.open(name)
 }
 
 // How many times an attempt starts again because the file changed under it.

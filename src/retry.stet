@@ -2,7 +2,7 @@
 import backoff
 
 const first_pause = 100ms
-const longest_pause = 5s
+pub const longest_pause = 5s
 
 // A system error may say nothing about the file, so one at the deadline isn't the last word.
 const max_late_errors = 3

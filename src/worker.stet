@@ -45,7 +45,8 @@ pub fn run(job: Job) -> Term {
   state
 }
 
-// An attempt has a few files open at once. This leaves room for those, and for the worker's own.
+// An attempt has a few files open at once. This leaves room for those, for the worker's own, and
+// for those that hung reads keep.
 const handles_per_read = 8
 
 fn reads_at_once(job: Job) -> Int {
@@ -95,7 +96,27 @@ fn fetch(job: Job, department: Str) -> Delivery {
     }
 
     if tasks.sleep(pause) is not :woke { fail Stopped {} }
+    if problem is :hung(_) { wait_for_room(job.deadline) }
   }
+}
+
+// A read that's given up on keeps its file open, and a thread, until it's answered. So while many
+// files are open, one that hung isn't tried again before the deadline. Each file can then add just
+// two hung reads: one that was already due, and its last.
+fn wait_for_room(deadline: MonotonicTime) {
+  while is_crowded() {
+    time_left = deadline - Clock.monotonic()
+    if time_left <= 0s { return }
+    if tasks.sleep(min(retry.longest_pause, time_left)) is not :woke { fail Stopped {} }
+  }
+}
+
+// However many files may be open, hung reads mustn't use up the worker's threads or memory.
+const crowded_at_any_limit = 256
+
+fn is_crowded() -> Bool {
+  handles = runtime.read(:handles) else return false
+  runtime.read(:handles_open) is some(open) and open >= min(handles / 4, crowded_at_any_limit)
 }
 
 // This has a name so that a claim can tell it from the watchdog's looks at the clock during a read.
