@@ -1158,6 +1158,17 @@ test "a finished import is final, and a new folder starts another" {
   })
 }
 
+const stray_report = "out/report.txt isn't from this import: move it, or name a new folder"
+
+test "an import that never began isn't called finished because its output goes to report.txt" {
+  with_college(() => {
+    deliver(Department.all)
+    write_file("out/report.txt", "")
+    expect run_import() == refusal(stray_report)
+    expect run_import() == refusal(stray_report)
+  })
+}
+
 test "two workers can't share an import" {
   with_college(() => {
     first = start_import()
