@@ -1169,6 +1169,59 @@ test "an import that never began isn't called finished because its output goes t
   })
 }
 
+// What the worker says of an OUT that has these, or none if it goes ahead.
+table verdict(catalog: Bool, copy_of_a: Bool, accepted: Bool, report: Bool) -> Str? {
+  true  | _     | true  | true  => "this import has finished"
+  true  | _     | false | true  => "out/report.txt has no accepted.outline beside it"
+  true  | _     | _     | false => none
+  false | false | false | false => none
+  false | _     | _     | _     => "isn't from this import"
+}
+
+test "an import is only called finished if OUT has its catalog, its result and its report" {
+  files: [(Str, Str, Bool)] = [
+    ("catalog.txt", "A a\nB b\n", each(true, false)),
+    ("received/a.outline", "unit A Art\nend\n", each(true, false)),
+    ("accepted.outline", "end\n", each(true, false)),
+    ("report.txt", each("", "withdrawn Z: z.outline is missing\n"), each(true, false)),
+  ]
+  outlines: [(Str, [u8])] = [
+    ("a", "unit A Art\nend\n"),
+    ("b", "unit B Biology\n  requires A\nend\n"),
+  ]
+  with_college(() => {
+    write_file("out/notes.txt", "Spring\n")
+    for (name, contents, is_there) in files {
+      if is_there { write_file("out/{name}", contents) }
+    }
+
+    found = entries_below("out")
+    result = import_at_once("A a\nB b\n", outlines)
+    if verdict(files[0].2, files[1].2, files[2].2, files[3].2) is some(words) {
+      expect result.exit_code == 2 and result.stdout == "" and result.stderr.contains(words)
+      expect entries_below("out") == found
+    } else {
+      expect result == CommandResult { stdout: "accepted A\naccepted B\n" }
+    }
+  })
+}
+
+test "an import that an earlier release left unfinished is picked up, and is then final" {
+  with_college(() => {
+    units = "A a\nB b\nC c\n"
+    write_file("out/catalog.txt", units)
+    write_file("out/received/a.outline", "unit A Art\nend\n")
+    expect import_at_once(units, [("a", "unit A Ar"), ("b", "unit B Biology\n  requires A\nend\n")])
+      == CommandResult {
+        exit_code: 1,
+        stdout: "accepted A\naccepted B\nwithdrawn C: c.outline is missing\n",
+      }
+
+    expect import_at_once(units, [("c", "unit C Civics\nend\n")])
+      == refusal("this import has finished: see out/report.txt, or name a new folder")
+  })
+}
+
 test "two workers can't share an import" {
   with_college(() => {
     first = start_import()
