@@ -93,7 +93,7 @@ None.
 - It refuses to start if INBOX can't be opened, if INBOX or OUT is inside the other, if CATALOG is
   in OUT, or if those checks get no answer in `--read-timeout`. It also refuses if another worker is
   using OUT, if the import there began with another catalog, if a copy there is damaged, or if OUT
-  has `received` or `accepted.outline` but no `catalog.txt`.
+  has `received`, `accepted.outline` or `report.txt` but no `catalog.txt`.
 - If a signal or a failed print comes once the report is saved, the import has still finished. The
   worker says that it stopped or failed, and the next run points to the report.
 - A worker that loses OUT during a save finishes that save in its own folder, wherever that now is.

@@ -71,11 +71,16 @@ fn Records.check_in_place(self) {
   fail Displaced { path: @path.display() }
 }
 
+// A report is only the import's own if there's a catalog too, and `check_unused` refuses any other.
 fn Records.check_unfinished(self) {
-  if @folder.exists(report_file) {
-    fail Refusal {
-      message: "this import has finished: see {@folder.name_of(report_file)}, or name a new folder",
-    }
+  if not (@folder.exists(report_file) and @folder.exists(catalog_file)) { return }
+  report = @folder.name_of(report_file)
+  fail Refusal {
+    message: if @folder.exists(accepted_file) {
+      "this import has finished: see {report}, or name a new folder"
+    } else {
+      "{report} has no {accepted_file} beside it: move it, or name a new folder"
+    },
   }
 }
 
@@ -95,7 +100,7 @@ fn Records.keep_catalog(self, units: Catalog) {
 
 // An import saves its catalog first, so anything that's there ahead of it isn't the import's own.
 fn Records.check_unused(self) {
-  for name in [copies_folder, accepted_file] {
+  for name in [copies_folder, accepted_file, report_file] {
     if @folder.exists(name) {
       fail Refusal {
         message: "{@folder.name_of(name)} isn't from this import: move it, or name a new folder",
