@@ -220,16 +220,17 @@ test "other characters beyond ASCII are imported as they are" {
   })
 }
 
+// Changes files as another program on the worker's machine would.
+fn as_another_program(work: fn() fails io.Error) {
+  main_host().run_function(() => work() catch e { panic("{e}") })
+}
+
 // Empties math's file and writes it again, as `cp` does, so that a read that's under way sees it.
 fn rewrite_math(contents: Str) {
-  main_host().run_function(() => {
-    {
-      file = io.open_to_write("inbox/math.outline")
-      file.resize(0)
-      file.add(contents)
-    } catch e {
-      panic("{e}")
-    }
+  as_another_program(() => {
+    file = io.open_to_write("inbox/math.outline")
+    file.resize(0)
+    file.add(contents)
   })
 }
 
@@ -1230,11 +1231,6 @@ test "two workers can't share an import" {
     deliver(Department.all)
     expect first.wait_for_exit(6s) == 0
   })
-}
-
-// Changes files as another program on the worker's machine would.
-fn as_another_program(work: fn() fails io.Error) {
-  main_host().run_function(() => work() catch e { panic("{e}") })
 }
 
 const displaced = "outline-import: this import can't go on: out is no longer its folder\n"

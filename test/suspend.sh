@@ -19,7 +19,7 @@ for _ in 1 2 3; do
   while [ "$(wc -c < printed)" = "$size" ] && kill -0 "$worker" 2> /dev/null; do sleep 0.01; done
   kill -STOP "$worker" 2> /dev/null || break
   sleep 2.5
-  kill -CONT "$worker"
+  kill -CONT "$worker" 2> /dev/null || break
 done
 
 wait "$worker" || { cat log out/report.txt; exit 1; }
