@@ -22,7 +22,7 @@ spec fn is_own_trouble(error: io.Error) -> Bool { error.reason is :too_many }
 
 // Makes one attempt to read a department's file. It fails if the worker is out of open files.
 pub fn Inbox.read(self, department: Str) -> Delivery {
-  // An outline only comes from parsing all of one version of the department's own file.
+  // An outline only comes from parsing all that was read from the department's own file.
   claim before io.Folder.open(_, name) { name == catalog.file_name(department) }
   claim if succeeds and result is :received(described) {
     any read_one_version(_, _) returned bytes {
@@ -124,7 +124,9 @@ const rereads_in_doubt = 7
 fn read_one_version(file: io.File, max_bytes: Int) -> List<u8> {
   // The result is as long as the file was, and was read from its start, more than once.
   claim if succeeds {
-    (any file_details.metadata_of(_) returned seen { seen.size == result.size })
+    (any file_details.metadata_of<io.File>(of) returned seen {
+      identical(of, file) and seen.size == result.size
+    })
       and io.File.read_exact.calls.size >= 2
       and last io.File.read_exact(_, at, _) returned bytes
       and at == 0
