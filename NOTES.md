@@ -27,7 +27,8 @@ None.
 13. No worker changes another import's files.
 14. Each imported outline is one version that its department wrote, within the limits that README.md
     gives.
-15. A whole file that answers isn't withdrawn for the worker's own delay, or for other files' hanging.
+15. A whole file that answers isn't withdrawn for the worker's own delay, or for other files'
+    hanging.
 
 ## Other rules
 - The first whole, valid version of a file is the one that's imported. Later changes to it are

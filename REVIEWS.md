@@ -1,4 +1,5 @@
 # Reviews
+Bugs 1, 2 and 4 to 7 have since been fixed. Bug 3 is still open.
 
 ## 2027-01-06, of c3cff3f
 Tried on the built program, with no fault found:
