@@ -1733,3 +1733,88 @@ test "a crash doesn't change what's narrowed" {
     expect_chemistry_narrowed()
   })
 }
+
+test "a unit that isn't its department's own is ignored, in the departments' order" {
+  outlines: [(Str, [u8])] = [
+    ("a", "unit Z Forged\nunit A Art\nend\n"),
+    ("z", "unit Z Zoology\n  requires A\nunit Q Unlisted\nend\n"),
+    ("other", "junk"),
+  ]
+  with_college(() => {
+    result = import_at_once("Z z\nA a\n", outlines)
+    expect result.exit_code == 1
+    expect result.stdout == """
+      accepted A
+      accepted Z
+      ignored Q in z.outline: the catalog doesn't give it to that department
+      ignored Z in a.outline: the catalog doesn't give it to that department
+
+      """
+  })
+}
+
+test "an invalid file's units are told its first mistake" {
+  long_code = "L".repeat(41)
+  outlines: [(Str, [u8])] = [
+    ("a", "unit {long_code} One\nunit {long_code} Two\nend\n"),
+    ("b", "unit B Biology\nend\n\n# More\nunit B2 Botany\nend\n"),
+    ("c", "requires A or\nunit C Civics\nend\n"),
+    ("d", "unit D\nend\n"),
+  ]
+  with_college(() => {
+    result = import_at_once("A a\nB b\nC c\nD d\n", outlines)
+    expect result.exit_code == 1
+    expect result.stdout == """
+      withdrawn A: a.outline is invalid (line 2: {"L".repeat(40)}... is described twice)
+      withdrawn B: b.outline is invalid (line 5: only comments may follow 'end')
+      withdrawn C: c.outline is invalid (line 1: 'requires' has to follow a unit)
+      withdrawn D: d.outline is invalid (line 1: expected 'unit CODE TITLE', 'requires CODE...' or 'end')
+
+      """
+  })
+}
+
+test "a folder is unreadable, and a file is half written unless 'end' has a line to itself" {
+  outlines: [(Str, [u8])] = [
+    ("b", "unit B Biology\nend # done\n"),
+    ("c", "unit C Civics\rend\r"),
+    ("d", "unit D Design\nend\n# Done\n"),
+  ]
+  with_college(() => {
+    write_file("inbox/a.outline/draft", "unit A Art\nend\n")
+    result = import_at_once("A a\nB b\nC c\nD d\n", outlines)
+    expect result.exit_code == 1
+    expect result.stdout == """
+      accepted D
+      withdrawn A: a.outline is unreadable (it's a folder)
+      withdrawn B: b.outline is half written (it has no 'end' line)
+      withdrawn C: c.outline is half written (it has no 'end' line)
+
+      """
+  })
+}
+
+test "a catalog of only a comment is an import of nothing" {
+  with_college(() => {
+    expect import_at_once("# Nothing yet\n", [("a", "unit A Art\nend\n")]) == CommandResult {}
+    expect read_file("out/accepted.outline") == "end\n" and read_file("out/report.txt") == ""
+  })
+}
+
+test "an import that was left on the disk is refused if its catalog is in another order" {
+  with_college(() => {
+    write_file("out/catalog.txt", "A a\nB a\n")
+    expect import_at_once("B a\nA a\n", [("a", "unit A Art\nunit B Biology\nend\n")]) == refusal(
+      "this import began with another catalog: see out/catalog.txt, or name a new folder"
+    )
+  })
+}
+
+test "a damaged copy is refused, even though its file in the inbox is whole" {
+  with_college(() => {
+    write_file("out/catalog.txt", "A a\n")
+    write_file("out/received/a.outline", "unit A Ar")
+    expect import_at_once("A a\n", [("a", "unit A Art\nend\n")])
+      == refusal("out/received/a.outline is damaged: remove it, or name a new folder")
+  })
+}
