@@ -33,17 +33,59 @@ fn with_college(scene: fn()) {
   scenarios.run(main, autostart: false, files: files, scene)
 }
 
-// Each run has a deadline of a minute.
-fn command(options: Str) -> Text { "catalog inbox out --deadline 1m {options}" }
+fn command(deadline: Str, options: Str = "", out: Str = "out") -> Text {
+  "catalog inbox {out} --deadline {deadline} {options}"
+}
 
-fn run_import(options: Str = "") -> CommandResult { run_command(command(options)) }
-fn start_import(options: Str = "") -> HostProcess { start_command(command(options)) }
+// These wait a minute for files that are missing or broken.
+fn run_import(options: Str = "") -> CommandResult { run_command(command("1m", options)) }
+fn start_import(options: Str = "") -> HostProcess { start_command(command("1m", options)) }
+
+// These wait for no file.
+fn run_at_once(out: Str = "out") -> CommandResult { run_command(command("0s", out: out)) }
+fn start_at_once(options: Str = "") -> HostProcess { start_command(command("0s", options)) }
 
 // Imports another college, from its catalog and each department's file, and waits for nothing.
 fn import_at_once(units: Str, outlines: [(Str, [u8])]) -> CommandResult {
   write_file("catalog", units)
   for (department, contents) in outlines { write_file("inbox/{department}.outline", contents) }
-  run_command("catalog inbox out --deadline 0s")
+  run_at_once()
+}
+
+// More file operations than a run of these tests makes, unless it's waiting for a file. If the
+// worker comes to make more, `at_each_operation` fails, and this has to be raised.
+const max_operations = 160
+
+// Pauses the worker just before that file operation, to run `act`. Returns the exit code, if the
+// worker ends within the time limit, and what `act` returned, if the operation came.
+fn at_operation<R>(
+  process: HostProcess,
+  operation: Int,
+  time_limit: Duration,
+  act: concurrent fn() -> R,
+) -> (Int?, R?) {
+  sim.pause_at_file_operation(
+    operation,
+    time_limit,
+    () => process.wait_for_exit(time_limit),
+    _ => act(),
+  )
+}
+
+// Has the test run once for each file operation from `first` on, and also with no pause.
+fn at_each_operation<R>(
+  process: HostProcess,
+  first: Int = 1,
+  time_limit: Duration = 1m,
+  act: concurrent fn() -> R,
+) -> (Int?, R?) {
+  operation = each(first..=max_operations)
+  (exit_code, acted) = at_operation(process, operation, time_limit, act)
+
+  // So no operation was left out.
+  if operation == first { expect acted is not none }
+  if operation == max_operations { expect acted is none }
+  (exit_code, acted)
 }
 
 // The units that a run has said are accepted, in the order that it said so.
@@ -245,17 +287,9 @@ test "a file that's rewritten at any file operation is imported as one version o
   with_college(() => {
     write_file("catalog", "MATH1 math\nMATH2 math\n")
     write_file(Department.math.path(), long_outline("Old", old_ending))
-    operation = each(1..=max_operations)
     process = start_import()
-    (exit_code, rewritten) = sim.pause_at_file_operation(
-      operation,
-      1m,
-      () => process.wait_for_exit(1m),
-      _ => rewrite_math(long_outline("New", new_ending)),
-    )
-
+    (exit_code, _) = at_each_operation(process, () => rewrite_math(long_outline("New", new_ending)))
     expect exit_code == 0
-    if operation == max_operations { expect rewritten is none }  // So no operation was left out.
     expect_one_version()
   })
 }
@@ -278,20 +312,13 @@ test "two versions of the same date aren't mixed, even if they have the same siz
     write_file("catalog", "MATH1 math\nMATH2 math\n")
     write_file(Department.math.path(), long_outline("Old", "end\n"))
     put_back_date()
-    operation = each(1..=max_operations)
-    process = start_command("catalog inbox out --deadline 0s")
-    (exit_code, rewritten) = sim.pause_at_file_operation(
-      operation,
-      1m,
-      () => process.wait_for_exit(1m),
-      _ => {
-        rewrite_math(long_outline("New", new_ending))
-        put_back_date()
-      },
-    )
+    process = start_at_once()
+    (exit_code, _) = at_each_operation(process, () => {
+      rewrite_math(long_outline("New", new_ending))
+      put_back_date()
+    })
 
     expect exit_code == 0
-    if operation == max_operations { expect rewritten is none }  // So no operation was left out.
     expect_one_version()
   })
 }
@@ -375,7 +402,7 @@ test "a passing error at the deadline doesn't cost a department its units" {
 test "with a deadline of 0s, no file is waited for" {
   with_college(() => {
     deliver([:art, :chemistry, :physics])
-    expect run_command("catalog inbox out --deadline 0s") == CommandResult {
+    expect run_at_once() == CommandResult {
       exit_code: 1,
       stdout: "accepted ART1\n{report_without_math("is missing")}",
     }
@@ -1013,12 +1040,9 @@ test "a whole file is imported though two hung files take up both of two jobs" {
   timeout = each(7s, 90s)
   with_college(() => {
     deliver([:chemistry, :physics])
-    main_host().run_function(() => {
-      file_details.make_hard_link("inbox/chemistry.outline", "inbox/art.outline") catch e {
-        panic("{e}")
-      }
-    })
-
+    as_another_program(
+      () => file_details.make_hard_link("inbox/chemistry.outline", "inbox/art.outline")
+    )
     set_disk_fault(:stalled(Department.chemistry.path()))
     process = start_import("--jobs 2 --read-timeout {timeout.seconds()}s")
     wait(59990ms)
@@ -1040,7 +1064,7 @@ test "a read is given all of a long --read-timeout, and no more" {
   with_college(() => {
     deliver(Department.all)
     set_disk_fault(:stalled(Department.math.path()))
-    process = start_command("catalog inbox out --deadline 0s --read-timeout 300s")
+    process = start_at_once("--read-timeout 300s")
     expect process.wait_for_exit(299s) is none
     if answers { set_disk_fault(:ok) }
     expect process.wait_for_exit(2s) == if answers { 0 } else { 1 }
@@ -1066,7 +1090,7 @@ test "a whole file isn't withdrawn because the worker was suspended during its l
   with_college(() => {
     deliver(Department.all)
     set_disk_fault(:stalled(Department.math.path()))  // This only keeps the read under way.
-    process = start_command("catalog inbox out --deadline 0s")
+    process = start_at_once()
     wait(1s)
     process.signal(:stop)
     set_disk_fault(:ok)
@@ -1081,11 +1105,8 @@ test "a whole file isn't withdrawn because the worker was suspended during its l
 test "a suspension at any later file operation costs no unit, and fails no check at the start" {
   with_college(() => {
     deliver([:art, :math, :chemistry])
-    operation = each(2..=max_operations)
-    process = start_command("catalog inbox out --deadline 0s")
-    (exit_code, suspended) =
-      sim.pause_at_file_operation(operation, 2h, () => process.wait_for_exit(2h), _ => wait(1h))
-    if operation == max_operations { expect suspended is none }  // So no operation was left out.
+    process = start_at_once()
+    (exit_code, _) = at_each_operation(process, first: 2, time_limit: 2h, () => wait(1h))
     has_failed_in_out = process.stderr().starts_with("outline-import: out")
     expect exit_code == if has_failed_in_out { 3 } else { 1 }
     finish_import()
@@ -1098,7 +1119,7 @@ test "however often the worker is suspended, a file gets --read-timeout of its r
   with_college(() => {
     deliver(Department.all)
     set_disk_fault(:stalled(Department.math.path()))
-    process = start_command("catalog inbox out --deadline 0s")
+    process = start_at_once()
     for _ in 0..suspensions {
       wait(20s / suspensions)
       process.signal(:stop)
@@ -1242,7 +1263,7 @@ test "a forgotten worker doesn't overwrite the import that was run in its place"
     forgotten = start_command("wrong inbox out --deadline 3s")
     wait(1s)
     as_another_program(() => io.remove_tree("out"))
-    expect run_command("catalog inbox out --deadline 0s").exit_code == 1
+    expect run_at_once().exit_code == 1
     exit_code = forgotten.wait_for_exit(3s)
     expect read_file("out/accepted.outline") == accepted_without_physics
     expect exit_code == 3 and forgotten.stdout() == "accepted ART1\n"
@@ -1293,21 +1314,14 @@ test "whenever and however another import gets OUT's name, the worker leaves it 
     theirs = entries_below("next")
     prepare_out(how)
     write_file("catalog", "ART1 art\nPHYS1 physics\n")
-    operation = each(1..=max_operations)
-    process = start_command("catalog inbox out --deadline 0s")
-    (exit_code, had_saved_report) = sim.pause_at_file_operation(
-      operation,
-      1m,
-      () => process.wait_for_exit(1m),
-      _ => {
-        own_folder = if how is :relinked { "first" } else { "out" }  // `read_file` follows no link.
-        has_saved_report = read_file("{own_folder}/report.txt") is not none
-        displace_out(how)
-        has_saved_report
-      },
-    )
+    process = start_at_once()
+    (exit_code, had_saved_report) = at_each_operation(process, () => {
+      own_folder = if how is :relinked { "first" } else { "out" }  // `read_file` follows no link.
+      has_saved_report = read_file("{own_folder}/report.txt") is not none
+      displace_out(how)
+      has_saved_report
+    })
 
-    if operation == max_operations { expect had_saved_report is none }  // So none was left out.
     if had_saved_report is none { return }
     expect entries_below("out") == theirs
     if exit_code == 1 {
@@ -1434,7 +1448,7 @@ test "whatever is left of another term's import, none of it is used or overwritt
     write_file("reused/log", "The registrar may keep other files here.")
     write_file("catalog", listing)
     deliver([:art, :math, :chemistry])
-    result = run_command("catalog inbox reused --deadline 0s")
+    result = run_at_once(out: "reused")
     for name, contents in kept { expect read_file("reused/{name}") == contents }
     if kept.is_empty() {
       expect read_file("reused/accepted.outline") == accepted_without_physics
@@ -1442,7 +1456,7 @@ test "whatever is left of another term's import, none of it is used or overwritt
       expect result.exit_code == 2 and result.stdout == ""
 
       // A refusal leaves nothing behind that would let the next run in.
-      expect run_command("catalog inbox reused --deadline 0s") == result
+      expect run_at_once(out: "reused") == result
     }
   })
 }
@@ -1549,39 +1563,23 @@ test "a signal stops the worker at once and rejects nothing, even while a read h
 test "a stop at any file operation isn't taken for a failed file" {
   with_college(() => {
     deliver([:art, :math, :chemistry])
-    operation = each(1..=max_operations)
-    process = start_command("catalog inbox out --deadline 0s")
-    (exit_code, signaled) = sim.pause_at_file_operation(
-      operation,
-      1m,
-      () => process.wait_for_exit(1m),
-      _ => process.signal(:term),
-    )
-
+    process = start_at_once()
+    (exit_code, signaled) = at_each_operation(process, () => process.signal(:term))
     expect exit_code == if signaled is none { 1 } else { 143 }
     if read_file("out/report.txt") is none { expect process.stderr() == stopped }
-    if operation == 1 { expect signaled is not none }
-    if operation == max_operations { expect signaled is none }  // So no operation was left out.
     finish_import()
     expect read_file("out/accepted.outline") == accepted_without_physics
     expect read_file("out/report.txt") == report_without_physics
   })
 }
 
-const max_operations = 160
-
 // Starts an import, and has the path hang just before each of its first file operations in turn.
 // Those take in the checks at the start and the first attempts at every file.
 fn start_and_hang(path: Str) -> HostProcess {
   deliver([:art, :math])
   process = start_import("--read-timeout 20s")
-  (_, hung) = sim.pause_at_file_operation(
-    each(1..=120),
-    1m,
-    () => process.wait_for_exit(15s),
-    _ => set_disk_fault(:stalled(path), optional: true),
-  )
-
+  (_, hung) =
+    at_operation(process, each(1..=120), 15s, () => set_disk_fault(:stalled(path), optional: true))
   expect hung is not none
   process
 }
@@ -1610,13 +1608,7 @@ test "what's announced from a killed run's copies survives a power failure" {
     deliver([:art, :math])
     operation = each(1..=max_operations)
     first = start_import()
-    (_, killed) = sim.pause_at_file_operation(
-      operation,
-      1m,
-      () => first.wait_for_exit(30s),
-      _ => first.signal(:kill),
-    )
-
+    (_, killed) = at_operation(first, operation, 30s, () => first.signal(:kill))
     expect killed is not none
     for department in Department.all { remove_file(department.path()) }
     second = start_import()
@@ -1629,7 +1621,7 @@ test "what's announced from a killed run's copies survives a power failure" {
     if operation == max_operations { expect announced(first.stdout()).size == 3 }
 
     power_loss()
-    third = run_command("catalog inbox out --deadline 0s")
+    third = run_at_once()
     expect third.exit_code == 1 and announced(third.stdout) == promised
   })
 }
