@@ -1,64 +1,103 @@
-// These tests run the real main on a simulated machine, and play the departments.
+// The tests in scenes/ run the real main on a simulated machine, and play the departments. Each
+// subject has a file there, which begins with its own helpers. The shared ones are here.
 import file_details
 import io
 import sim
-import system { FileTime }
 import tasks
 import unix
 import server/scenarios {
   CommandResult, HostProcess, main_host, power_loss, read_file, remove_file, run_command,
-  send_sigterm, set_disk_fault, start_command, wait, write_file,
+  set_disk_fault, start_command, wait, write_file,
 }
 
 with scenarios
 
-// Physics depends on math, and chemistry on physics. Art depends on nobody.
-const listing = "CHEM1 chemistry\nART1 art\nPHYS1 physics\nMATH2 math\nMATH1 math\n"
+// --- The college ---
 
-table Department | contents: Str {
-  art            | "unit ART1 Drawing\nend\n"
-  chemistry      | "unit CHEM1 Bonds\n  requires PHYS1\nend\n"
-  math           | "unit MATH1 Calculus\nunit MATH2 Algebra\n  requires MATH1\nend\n"
-  physics        | "unit PHYS1 Mechanics\n  requires MATH2\nend\n"
+// Physics depends on math, and chemistry on physics. Art depends on nobody.
+pub const listing = "CHEM1 chemistry\nART1 art\nPHYS1 physics\nMATH2 math\nMATH1 math\n"
+
+pub table Department | contents: Str {
+  art                | "unit ART1 Drawing\nend\n"
+  chemistry          | "unit CHEM1 Bonds\n  requires PHYS1\nend\n"
+  math               | "unit MATH1 Calculus\nunit MATH2 Algebra\n  requires MATH1\nend\n"
+  physics            | "unit PHYS1 Mechanics\n  requires MATH2\nend\n"
 }
 
-fn Department.path(self) -> Text { "inbox/{@name}.outline" }
+pub fn Department.path(self) -> Text { "inbox/{@name}.outline" }
 
-fn deliver(departments: [Department]) {
+pub fn deliver(departments: [Department]) {
   for department in departments { write_file(department.path(), department.contents) }
 }
 
-fn with_college(scene: fn()) {
+pub fn with_college(scene: fn()) {
   files: [(Str, [u8])] = [("catalog", listing), ("inbox/notes.txt", "This isn't an outline.")]
   scenarios.run(main, autostart: false, files: files, scene)
 }
+
+// How a department behaves. The deadline is at 60 s.
+pub type Habit =
+  | punctual
+  | late(Seconds)
+  | writes_slowly(Seconds)
+  | gives_up_halfway
+  | absent
+  | too_late
+
+pub type Seconds = Int where 0 <= it <= 59
+
+pub fn Habit.is_in_time(self) -> Bool { self is :punctual | :late(_) | :writes_slowly(_) }
+
+pub fn play(department: Department, habit: Habit) {
+  if habit is :writes_slowly(_) | :gives_up_halfway {
+    write_file(department.path(), department.contents.trim_suffix("end\n"))
+  }
+
+  match habit {
+    :punctual => {}
+    :late(seconds) | :writes_slowly(seconds) => wait(1s * seconds)
+    :too_late => wait(61s)
+    :gives_up_halfway | :absent => return
+  }
+
+  deliver([department])
+}
+
+// --- Running the worker ---
 
 fn command(deadline: Str, options: Str = "", out: Str = "out") -> Text {
   "catalog inbox {out} --deadline {deadline} {options}"
 }
 
 // These wait a minute for files that are missing or broken.
-fn run_import(options: Str = "") -> CommandResult { run_command(command("1m", options)) }
-fn start_import(options: Str = "") -> HostProcess { start_command(command("1m", options)) }
+pub fn run_import(options: Str = "") -> CommandResult { run_command(command("1m", options)) }
+pub fn start_import(options: Str = "") -> HostProcess { start_command(command("1m", options)) }
 
 // These wait for no file.
-fn run_at_once(out: Str = "out") -> CommandResult { run_command(command("0s", out: out)) }
-fn start_at_once(options: Str = "") -> HostProcess { start_command(command("0s", options)) }
+pub fn run_at_once(out: Str = "out") -> CommandResult { run_command(command("0s", out: out)) }
+pub fn start_at_once(options: Str = "") -> HostProcess { start_command(command("0s", options)) }
 
 // Imports another college, from its catalog and each department's file, and waits for nothing.
-fn import_at_once(units: Str, outlines: [(Str, [u8])]) -> CommandResult {
+pub fn import_at_once(units: Str, outlines: [(Str, [u8])]) -> CommandResult {
   write_file("catalog", units)
   for (department, contents) in outlines { write_file("inbox/{department}.outline", contents) }
   run_at_once()
 }
 
+// Finishes the import, unless an earlier run did.
+pub fn finish_import() {
+  if read_file("out/report.txt") is none { expect run_import().exit_code <= 1 }
+}
+
+// --- Pausing the worker ---
+
 // More file operations than a run of these tests makes, unless it's waiting for a file. If the
 // worker comes to make more, `at_each_operation` fails, and this has to be raised.
-const max_operations = 160
+pub const max_operations = 160
 
 // Pauses the worker just before that file operation, to run `act`. Returns the exit code, if the
 // worker ends within the time limit, and what `act` returned, if the operation came.
-fn at_operation<R>(
+pub fn at_operation<R>(
   process: HostProcess,
   operation: Int,
   time_limit: Duration,
@@ -73,7 +112,7 @@ fn at_operation<R>(
 }
 
 // Has the test run once for each file operation from `first` on, and also with no pause.
-fn at_each_operation<R>(
+pub fn at_each_operation<R>(
   process: HostProcess,
   first: Int = 1,
   time_limit: Duration = 1m,
@@ -88,17 +127,34 @@ fn at_each_operation<R>(
   (exit_code, acted)
 }
 
+// --- Other programs on its machine ---
+
+// Changes files as another program on the worker's machine would.
+pub fn as_another_program(work: fn() fails io.Error) {
+  main_host().run_function(() => work() catch e { panic("{e}") })
+}
+
+// Each name below the folder, with the identity, the size and the date of what has it.
+pub fn entries_below(folder: Path) -> List<(Text, io.Stat)> {
+  main_host().run_function(() => {
+    entries = io.walk(folder, _ => true) catch e { panic("{e}") }
+    entries.map(entry => (entry.name, entry.stat))
+  })
+}
+
+// --- What it prints and saves ---
+
 // The units that a run has said are accepted, in the order that it said so.
-fn announced(stdout: Str) -> List<Text> {
+pub fn announced(stdout: Str) -> List<Text> {
   stdout.lines().filter_map(line => line.strip_prefix("accepted ").map(code => copy code))
 }
 
-fn printed_report(stdout: Str) -> Text {
+pub fn printed_report(stdout: Str) -> Text {
   stdout.lines().filter(line => not line.starts_with("accepted ")).map(line => "{line}\n").join("")
 }
 
 // The report when math's file fails for this reason, and the others arrive.
-fn report_without_math(problem: Str) -> Text {
+pub fn report_without_math(problem: Str) -> Text {
   """
     withdrawn CHEM1: requires PHYS1, which is withdrawn because math.outline failed
     withdrawn PHYS1: requires MATH2, which is withdrawn because math.outline failed
@@ -108,7 +164,7 @@ fn report_without_math(problem: Str) -> Text {
     """
 }
 
-const accepted_without_physics = """
+pub const accepted_without_physics = """
   unit ART1 Drawing
   unit MATH2 Algebra
     requires MATH1
@@ -117,297 +173,19 @@ const accepted_without_physics = """
 
   """
 
-const report_without_physics = """
+pub const report_without_physics = """
   withdrawn CHEM1: requires PHYS1, which is withdrawn because physics.outline failed
   withdrawn PHYS1: physics.outline is missing
 
   """
 
-fn refusal(message: Str) -> CommandResult {
+pub fn refusal(message: Str) -> CommandResult {
   CommandResult { exit_code: 2, stderr: "outline-import: {message}\n" }
 }
 
-test "whichever file finishes first, each unit is accepted after its prerequisites" {
-  with_college(() => {
-    deliver(Department.all)
-    result = simulate(only: [], () => run_import())
-    expect result.exit_code == 0 and printed_report(result.stdout) == ""
-    expect announced(result.stdout).count(code => code == "ART1") == 1
-    expect announced(result.stdout).filter(code => code != "ART1")
-      == ["MATH1", "MATH2", "PHYS1", "CHEM1"]
-  })
-}
+pub const stopped = "outline-import: stopped: run the same command to pick up again\n"
 
-test "a failed file takes its own units and their dependents with it, and no others" {
-  (contents, problem) = each(
-    ("", "is half written (it has no 'end' line)"),
-    ("unit MATH1 Calculus\nunit MA", "is half written (it has no 'end' line)"),
-    ("unit MATH1 A\nunit MATH1 B\nend", "is invalid (line 2: MATH1 is described twice)"),
-  )
-  with_college(() => {
-    deliver([:art, :chemistry, :physics])
-    write_file(Department.math.path(), contents)
-    result = run_import()
-    expect result.exit_code == 1
-    expect result.stdout == "accepted ART1\n{report_without_math(problem)}"
-  })
-}
-
-test "units are held for a late file, and the run ends as soon as it's read" {
-  with_college(() => {
-    deliver([:art, :chemistry, :physics])
-    process = start_import()
-    wait(20s)
-    expect process.stdout() == "accepted ART1\n"
-    deliver([:math])
-    expect process.wait_for_exit(6s) == 0
-    expect announced(process.stdout()) == ["ART1", "MATH1", "MATH2", "PHYS1", "CHEM1"]
-  })
-}
-
-test "a file that's half written, then invalid, then mended is imported" {
-  with_college(() => {
-    deliver([:art, :chemistry, :physics])
-    process = start_import()
-    for contents in ["unit MATH1 Calculus\nunit MATH2 Algebra\n", "unit MATH1\nend\n"] {
-      wait(10s)
-      write_file(Department.math.path(), contents)
-    }
-
-    wait(10s)
-    expect process.stdout() == "accepted ART1\n"
-    deliver([:math])
-    expect process.wait_for_exit(6s) == 0
-    expect process.stderr() == """
-      waiting: math.outline is missing
-      waiting: math.outline is half written (it has no 'end' line)
-      waiting: math.outline is invalid (line 1: expected 'unit CODE TITLE', 'requires CODE...' or 'end')
-
-      """
-  })
-}
-
-type ByteOrder = little_endian | big_endian
-
-fn in_utf16(text: Str, order: ByteOrder) -> List<u8> {
-  var contents = List<u8>()
-  for char in text.chars {
-    unit = u16(Int(char))
-    if order is :little_endian { contents.put_le16(unit) } else { contents.put_be16(unit) }
-  }
-
-  contents
-}
-
-test "a file in UTF-16 is invalid, but without its mark it's taken for a half-written one" {
-  (mark, problem) = each(
-    ("\u{feff}", "is invalid (line 1: not UTF-8)"),
-    ("", "is half written (it has no 'end' line)"),
-  )
-  contents = in_utf16("{mark}unit A Algebra\r\nend\r\n", each(ByteOrder.all))
-  with_college(() => {
-    expect import_at_once("A m\n", [("m", contents)])
-      == CommandResult { exit_code: 1, stdout: "withdrawn A: m.outline {problem}\n" }
-  })
-}
-
-test "a file in UTF-16 is tried again, and imported once it's saved as UTF-8" {
-  contents = in_utf16("\u{feff}{Department.math.contents}", each(ByteOrder.all))
-  with_college(() => {
-    deliver([:art, :chemistry, :physics])
-    write_file(Department.math.path(), contents)
-    process = start_import()
-    wait(59s)
-    deliver([:math])
-    expect process.wait_for_exit(2s) == 0
-    expect process.stderr() == "waiting: math.outline is invalid (line 1: not UTF-8)\n"
-  })
-}
-
-test "a control character beyond ASCII makes a file invalid, wherever it is on a line" {
-  outlines: [(Str, [u8])] = [
-    ("m", "unit A Alge\u{9b}bra\nend\n"),
-    ("n", "unit B Biology\u{85}\nend\n"),
-    ("o", "unit C Civics\n# note \u{80}\nend\n"),
-    ("p", "unit D Design\n  requires A\nend\n"),
-  ]
-  with_college(() => {
-    result = import_at_once("A m\nB n\nC o\nD p\n", outlines)
-    expect read_file("out/accepted.outline") == "end\n"
-    expect result.exit_code == 1
-    expect result.stdout == """
-      withdrawn A: m.outline is invalid (line 1: has a control character)
-      withdrawn B: n.outline is invalid (line 1: has a control character)
-      withdrawn C: o.outline is invalid (line 2: has a control character)
-      withdrawn D: requires A, which is withdrawn because m.outline failed
-
-      """
-  })
-}
-
-test "a catalog with a control character beyond ASCII is refused" {
-  with_college(() => {
-    expect import_at_once("A m\n# Spring\u{9f}\n", [("m", "unit A Algebra\nend\n")])
-      == refusal("catalog: line 2: has a control character")
-  })
-}
-
-// In UTF-8, several of these have a byte from 80 to 9F.
-test "other characters beyond ASCII are imported as they are" {
-  title = "Ångström’s optics – part\u{a0}I…"
-  with_college(() => {
-    expect import_at_once("A m\n", [("m", "\u{feff}unit A {title}\r\nend\r\n")])
-      == CommandResult { stdout: "accepted A\n" }
-    expect read_file("out/accepted.outline") == "unit A {title}\nend\n"
-  })
-}
-
-// Changes files as another program on the worker's machine would.
-fn as_another_program(work: fn() fails io.Error) {
-  main_host().run_function(() => work() catch e { panic("{e}") })
-}
-
-// Empties math's file and writes it again, as `cp` does, so that a read that's under way sees it.
-fn rewrite_math(contents: Str) {
-  as_another_program(() => {
-    file = io.open_to_write("inbox/math.outline")
-    file.resize(0)
-    file.add(contents)
-  })
-}
-
-// The comment makes it too long to be read in one piece.
-fn long_outline(title: Str, ending: Str) -> Text {
-  "unit MATH1 {title}\n#{"x".repeat(300_000)}\nunit MATH2 {title}\n{ending}"
-}
-
-test "a file that's rewritten at any file operation is imported as one version or the other" {
-  (old_ending, new_ending) =
-    each(("end\n", "end\n"), ("end\n", "end\n# Longer"), ("end\n# Longer", "end\n"))
-  with_college(() => {
-    write_file("catalog", "MATH1 math\nMATH2 math\n")
-    write_file(Department.math.path(), long_outline("Old", old_ending))
-    process = start_import()
-    (exit_code, _) = at_each_operation(process, () => rewrite_math(long_outline("New", new_ending)))
-    expect exit_code == 0
-    expect_one_version()
-  })
-}
-
-// Gives math's file the same date every time, as `cp -p` does with versions of one date.
-fn put_back_date() {
-  date = FileTime.from_seconds(1_700_000_000)
-  as_another_program(() => file_details.set_times("inbox/math.outline", date, date))
-}
-
-fn expect_one_version() {
-  expect ["Old", "New"].any(
-    title => read_file("out/accepted.outline") == "unit MATH1 {title}\nunit MATH2 {title}\nend\n"
-  )
-}
-
-test "two versions of the same date aren't mixed, even if they have the same size" {
-  new_ending = each("end\n", "# Longer\nend\n")
-  with_college(() => {
-    write_file("catalog", "MATH1 math\nMATH2 math\n")
-    write_file(Department.math.path(), long_outline("Old", "end\n"))
-    put_back_date()
-    process = start_at_once()
-    (exit_code, _) = at_each_operation(process, () => {
-      rewrite_math(long_outline("New", new_ending))
-      put_back_date()
-    })
-
-    expect exit_code == 0
-    expect_one_version()
-  })
-}
-
-// What a department does to its file, after a pause of so many milliseconds.
-type Rewrite { pause: Milliseconds, is_new: Bool, is_longer: Bool, keeps_date: Bool }
-type Milliseconds = Int where 0 <= it <= 20
-
-test "however a department switches between versions, one of them is imported" (
-  rewrites: [Rewrite; 6],
-) {
-  with_college(() => {
-    write_file("catalog", "MATH1 math\nMATH2 math\n")
-    write_file(Department.math.path(), long_outline("Old", "end\n"))
-    put_back_date()
-    (result, _) = simulate(
-      only: [],
-      () => tasks.all(
-        () => run_import(),
-        () => for rewrite in rewrites {
-          wait(1ms * rewrite.pause)
-          title = if rewrite.is_new { "New" } else { "Old" }
-          rewrite_math(long_outline(title, if rewrite.is_longer { "end\n#" } else { "end\n" }))
-          if rewrite.keeps_date { put_back_date() }
-        },
-      ),
-    )
-    expect result.exit_code == 0
-    expect_one_version()
-  })
-}
-
-test "an unreadable file is tried again until the deadline" {
-  is_mended = each(true, false)
-  with_college(() => {
-    deliver(Department.all)
-    main_host().edit_disk(disk => disk.denied = [Department.math.path()])
-    process = start_import()
-    wait(30s)
-    if is_mended { main_host().edit_disk(disk => disk.denied = []) }
-    expect process.wait_for_exit(31s) == if is_mended { 0 } else { 1 }
-    expect printed_report(process.stdout())
-      == if is_mended { "" } else { report_without_math("is unreadable (access is denied)") }
-  })
-}
-
-test "a file that never comes is given up on at the deadline, and no sooner" {
-  with_college(() => {
-    deliver([:art, :chemistry, :physics])
-    process = start_import()
-    expect process.wait_for_exit(59900ms) is none
-    expect process.wait_for_exit(1s) == 1
-    expect process.stdout() == "accepted ART1\n{report_without_math("is missing")}"
-  })
-}
-
-test "a file that comes just before the deadline is imported" {
-  with_college(() => {
-    deliver([:art, :chemistry, :physics])
-    process = start_import()
-    wait(59990ms)
-    deliver([:math])
-    expect process.wait_for_exit(1s) == 0
-  })
-}
-
-test "a passing error at the deadline doesn't cost a department its units" {
-  with_college(() => {
-    deliver([:art, :chemistry, :physics])
-    process = start_import()
-    wait(59s)
-    deliver([:math])
-    main_host().edit_disk(disk => disk.denied = [Department.math.path()])
-    wait(1150ms)
-    main_host().edit_disk(disk => disk.denied = [])
-    expect process.wait_for_exit(1s) == 0
-    expect process.stderr().contains("math.outline is unreadable")
-  })
-}
-
-test "with a deadline of 0s, no file is waited for" {
-  with_college(() => {
-    deliver([:art, :chemistry, :physics])
-    expect run_at_once() == CommandResult {
-      exit_code: 1,
-      stdout: "accepted ART1\n{report_without_math("is missing")}",
-    }
-  })
-}
+// --- Tests that haven't moved to scenes/ yet ---
 
 test "a circle is rejected without waiting for the deadline" {
   with_college(() => {
@@ -900,73 +678,6 @@ test "a withdrawn unit keeps the first line that names a failed file, if it woul
     """)
 }
 
-// How a department behaves. The deadline is at 60 s.
-type Habit =
-  | punctual
-  | late(Seconds)
-  | writes_slowly(Seconds)
-  | gives_up_halfway
-  | absent
-  | too_late
-
-type Seconds = Int where 0 <= it <= 59
-
-fn Habit.is_in_time(self) -> Bool { self is :punctual | :late(_) | :writes_slowly(_) }
-
-fn play(department: Department, habit: Habit) {
-  if habit is :writes_slowly(_) | :gives_up_halfway {
-    write_file(department.path(), department.contents.trim_suffix("end\n"))
-  }
-
-  match habit {
-    :punctual => {}
-    :late(seconds) | :writes_slowly(seconds) => wait(1s * seconds)
-    :too_late => wait(61s)
-    :gives_up_halfway | :absent => return
-  }
-
-  deliver([department])
-}
-
-test "departments deliver late, broken or never, all at the same time" (
-  art: Habit,
-  chemistry: Habit,
-  math: Habit,
-  physics: Habit,
-) {
-  habits = [art, chemistry, math, physics]
-  fates: [(Str, Bool)] = [
-    ("CHEM1", chemistry.is_in_time() and physics.is_in_time() and math.is_in_time()),
-    ("ART1", art.is_in_time()),
-    ("PHYS1", physics.is_in_time() and math.is_in_time()),
-    ("MATH2", math.is_in_time()),
-    ("MATH1", math.is_in_time()),
-  ]
-  accepted = fates.filter(fate => fate.1).map(fate => copy fate.0)
-  withdrawn = fates.filter(fate => not fate.1).map(fate => "withdrawn {fate.0}")
-  with_college(() => {
-    (result, _) = tasks.all(
-      () => run_import("--jobs 2"),
-      () => tasks.each_index(habits.size, i => play(Department.all[i], habits[i])),
-    )
-    expect announced(result.stdout).sorted() == accepted.sorted()
-    expect printed_report(result.stdout).lines().map(line => copy line.cut(':').0) == withdrawn
-    expect result.exit_code == if withdrawn.is_empty() { 0 } else { 1 }
-  })
-}
-
-test "an inbox that goes away isn't reported as a file that was never sent" {
-  with_college(() => {
-    deliver([:art, :chemistry, :physics])
-    process = start_import()
-    wait(1s)
-    main_host().edit_disk(disk => disk.denied = ["inbox"])
-    expect process.wait_for_exit(2m) == 1
-    expect printed_report(process.stdout())
-      == report_without_math("is unreadable (the inbox can't be opened: access is denied)")
-  })
-}
-
 test "an inbox that has hung before the worker starts is refused after --read-timeout" {
   with_college(() => {
     set_disk_fault(:stalled("inbox"))
@@ -1158,16 +869,6 @@ test "a wrong catalog, inbox or option is refused" {
   })
 }
 
-test "the accepted units and the report are saved, in catalog order" {
-  with_college(() => {
-    deliver([:art, :math, :chemistry])
-    result = run_import()
-    expect read_file("out/accepted.outline") == accepted_without_physics
-    expect printed_report(result.stdout) == report_without_physics
-    expect read_file("out/report.txt") == printed_report(result.stdout)
-  })
-}
-
 test "a finished import is final, and a new folder starts another" {
   with_college(() => {
     deliver([:art, :chemistry, :physics])
@@ -1297,14 +998,6 @@ fn displace_out(how: Displacement) {
   })
 }
 
-// Each name below the folder, with the identity, the size and the date of what has it.
-fn entries_below(folder: Path) -> List<(Text, io.Stat)> {
-  main_host().run_function(() => {
-    entries = io.walk(folder, _ => true) catch e { panic("{e}") }
-    entries.map(entry => (entry.name, entry.stat))
-  })
-}
-
 test "whenever and however another import gets OUT's name, the worker leaves it alone" {
   how = each(Displacement.all)
   with_college(() => {
@@ -1365,14 +1058,6 @@ test "the results are kept apart from the inputs" {
 
     write_file("out/accepted.outline", listing)
     expect run_command("out/accepted.outline inbox out") == refusal("CATALOG can't be in OUT")
-  })
-}
-
-test "an empty catalog is an import of nothing" {
-  with_college(() => {
-    write_file("catalog", "")
-    expect run_import() == CommandResult {}
-    expect read_file("out/accepted.outline") == "end\n" and read_file("out/report.txt") == ""
   })
 }
 
@@ -1491,11 +1176,6 @@ test "a full disk stops the worker, and isn't blamed on a department" {
   })
 }
 
-// Finishes the import, unless an earlier run did.
-fn finish_import() {
-  if read_file("out/report.txt") is none { expect run_import().exit_code <= 1 }
-}
-
 test "whatever crashes or fails, the results are those of an undisturbed run" {
   with_college(() => {
     deliver([:art, :math, :chemistry])
@@ -1537,8 +1217,6 @@ test "whatever crashes or fails, a unit that was announced stays accepted" {
     for code in announced(first.stdout) { expect accepted.contains("unit {code} ") }
   })
 }
-
-const stopped = "outline-import: stopped: run the same command to pick up again\n"
 
 test "a signal stops the worker at once and rejects nothing, even while a read hangs" {
   (signal, exit_code) = each<(unix.SignalKind, Int)>((:hup, 129), (:int, 130), (:term, 143))
@@ -1723,73 +1401,6 @@ test "a crash doesn't change what's narrowed" {
     _ = simulate(except: [:error], () => run_import())
     finish_import()
     expect_chemistry_narrowed()
-  })
-}
-
-test "a unit that isn't its department's own is ignored, in the departments' order" {
-  outlines: [(Str, [u8])] = [
-    ("a", "unit Z Forged\nunit A Art\nend\n"),
-    ("z", "unit Z Zoology\n  requires A\nunit Q Unlisted\nend\n"),
-    ("other", "junk"),
-  ]
-  with_college(() => {
-    result = import_at_once("Z z\nA a\n", outlines)
-    expect result.exit_code == 1
-    expect result.stdout == """
-      accepted A
-      accepted Z
-      ignored Q in z.outline: the catalog doesn't give it to that department
-      ignored Z in a.outline: the catalog doesn't give it to that department
-
-      """
-  })
-}
-
-test "an invalid file's units are told its first mistake" {
-  long_code = "L".repeat(41)
-  outlines: [(Str, [u8])] = [
-    ("a", "unit {long_code} One\nunit {long_code} Two\nend\n"),
-    ("b", "unit B Biology\nend\n\n# More\nunit B2 Botany\nend\n"),
-    ("c", "requires A or\nunit C Civics\nend\n"),
-    ("d", "unit D\nend\n"),
-  ]
-  with_college(() => {
-    result = import_at_once("A a\nB b\nC c\nD d\n", outlines)
-    expect result.exit_code == 1
-    expect result.stdout == """
-      withdrawn A: a.outline is invalid (line 2: {"L".repeat(40)}... is described twice)
-      withdrawn B: b.outline is invalid (line 5: only comments may follow 'end')
-      withdrawn C: c.outline is invalid (line 1: 'requires' has to follow a unit)
-      withdrawn D: d.outline is invalid (line 1: expected 'unit CODE TITLE', 'requires CODE...' or 'end')
-
-      """
-  })
-}
-
-test "a folder is unreadable, and a file is half written unless 'end' has a line to itself" {
-  outlines: [(Str, [u8])] = [
-    ("b", "unit B Biology\nend # done\n"),
-    ("c", "unit C Civics\rend\r"),
-    ("d", "unit D Design\nend\n# Done\n"),
-  ]
-  with_college(() => {
-    write_file("inbox/a.outline/draft", "unit A Art\nend\n")
-    result = import_at_once("A a\nB b\nC c\nD d\n", outlines)
-    expect result.exit_code == 1
-    expect result.stdout == """
-      accepted D
-      withdrawn A: a.outline is unreadable (it's a folder)
-      withdrawn B: b.outline is half written (it has no 'end' line)
-      withdrawn C: c.outline is half written (it has no 'end' line)
-
-      """
-  })
-}
-
-test "a catalog of only a comment is an import of nothing" {
-  with_college(() => {
-    expect import_at_once("# Nothing yet\n", [("a", "unit A Art\nend\n")]) == CommandResult {}
-    expect read_file("out/accepted.outline") == "end\n" and read_file("out/report.txt") == ""
   })
 }
 
