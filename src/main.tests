@@ -3,7 +3,6 @@
 import file_details
 import io
 import sim
-import tasks
 import unix
 import server/scenarios {
   CommandResult, HostProcess, main_host, power_loss, read_file, remove_file, run_command,
@@ -186,497 +185,6 @@ pub fn refusal(message: Str) -> CommandResult {
 pub const stopped = "outline-import: stopped: run the same command to pick up again\n"
 
 // --- Tests that haven't moved to scenes/ yet ---
-
-test "a circle is rejected without waiting for the deadline" {
-  with_college(() => {
-    deliver([:art, :chemistry, :physics])
-    write_file(Department.math.path(), "unit MATH1 A\nunit MATH2 B\n requires MATH1 PHYS1\nend")
-    process = start_import()
-    expect process.wait_for_exit(1s) == 1
-    expect announced(process.stdout()).sorted() == ["ART1", "MATH1"]
-    expect printed_report(process.stdout()) == """
-      rejected CHEM1: requires PHYS1, which is rejected
-      rejected PHYS1: requires MATH2, which leads back to it in a circle
-      rejected MATH2: requires PHYS1, which leads back to it in a circle
-
-      """
-  })
-}
-
-test "a unit that only depends on a failed file through its circle is told which file" {
-  m = "unit A Algebra\n  requires B\nunit B Biology\n  requires A C\n"
-    + "unit D Design\n  requires A\nunit E Ethics\nend\n"
-  with_college(() => {
-    result = import_at_once("A m\nB m\nC x\nD m\nE m\n", [("m", m)])
-    expect result.exit_code == 1
-    expect result.stdout == """
-      accepted E
-      withdrawn A: requires B, which leads back to it in a circle
-      withdrawn A: its circle depends on x.outline, which failed
-      withdrawn B: requires A, which leads back to it in a circle
-      withdrawn B: requires C, which is withdrawn because x.outline failed
-      withdrawn C: x.outline is missing
-      withdrawn D: requires A, which is withdrawn because x.outline failed
-
-      """
-  })
-}
-
-test "of several failed files behind a circle, that of the catalog's first lost unit is named" {
-  m = "unit A Algebra\n  requires B TYPO C\nunit B Biology\n  requires X A\n"
-    + "unit C Civics\n  requires A Y\nend\n"
-  with_college(() => {
-    result = import_at_once("A m\nB m\nC m\nY y\nX x\n", [("m", m), ("y", "unit Y Yoga\n")])
-    expect result.exit_code == 1
-    expect result.stdout == """
-      withdrawn A: requires B, which leads back to it in a circle
-      withdrawn A: requires TYPO, which isn't in the catalog
-      withdrawn A: requires C, which leads back to it in a circle
-      withdrawn A: its circle depends on y.outline, which failed
-      withdrawn B: requires X, which is withdrawn because x.outline failed
-      withdrawn B: requires A, which leads back to it in a circle
-      withdrawn C: requires A, which leads back to it in a circle
-      withdrawn C: requires Y, which is withdrawn because y.outline failed
-      withdrawn Y: y.outline is half written (it has no 'end' line)
-      withdrawn X: x.outline is missing
-
-      """
-  })
-}
-
-test "a circle gets no line for a failed file that it doesn't need, or that's already named" {
-  m = "unit A Algebra\n  requires B\nunit B Biology\n  requires A\n"
-    + "unit S Statics\n  requires S X\nend\n"
-  with_college(() => {
-    result = import_at_once("A m\nB m\nS m\nX x\n", [("m", m)])
-    expect result.exit_code == 1
-    expect result.stdout == """
-      rejected A: requires B, which leads back to it in a circle
-      rejected B: requires A, which leads back to it in a circle
-      withdrawn S: requires itself
-      withdrawn S: requires X, which is withdrawn because x.outline failed
-      withdrawn X: x.outline is missing
-
-      """
-  })
-}
-
-test "a catalog that lists a unit coded 'or' is refused" {
-  with_college(() => {
-    expect import_at_once("A m\nor m\n", [("m", "unit A Algebra\nend\n")])
-      == refusal("catalog: line 2: 'or' can't be a unit's code")
-  })
-}
-
-test "an option can be the way out of a circle" {
-  outlines: [(Str, [u8])] = [
-    ("m", "unit A Sink or Swim\n  requires B or C\nend\n"),
-    ("n", "unit B Biology\n  requires A\nend\n"),
-    ("o", "unit C Civics\nend\n"),
-  ]
-  with_college(() => {
-    result = import_at_once("A m\nB n\nC o\n", outlines)
-    expect result.exit_code == 0
-    expect result.stdout == "accepted C\naccepted A\naccepted B\n"
-  })
-}
-
-test "each unmet choice and each of its options gets a line, but only once" {
-  m = """
-    unit A Algebra
-      requires X or TYPO or X
-      requires R or R
-      requires R or X or Y
-      requires X or TYPO
-    unit D Design
-      requires A
-    end
-
-    """
-  with_college(() => {
-    result = import_at_once("A m\nD m\nR m\nY y\nX x\n", [("m", m), ("y", "unit Y Yoga\n")])
-    expect result.exit_code == 1
-    expect result.stdout == """
-      withdrawn A: requires R, which is rejected
-      withdrawn A: requires X or TYPO, and none was accepted
-      withdrawn A: option X is withdrawn because x.outline failed
-      withdrawn A: option TYPO isn't in the catalog
-      withdrawn A: requires R or X or Y, and none was accepted
-      withdrawn A: option R is rejected
-      withdrawn A: option Y is withdrawn because y.outline failed
-      withdrawn D: requires A, which is withdrawn because y.outline failed
-      rejected R: m.outline doesn't describe it
-      withdrawn Y: y.outline is half written (it has no 'end' line)
-      withdrawn X: x.outline is missing
-
-      """
-  })
-}
-
-test "a met choice makes no circle, and withdraws nothing" {
-  m = """
-    unit K Knots
-    unit A Algebra
-      requires X or B or TYPO or K
-      requires R
-    unit B Biology
-      requires A
-    unit D Design
-      requires B
-    end
-
-    """
-  with_college(() => {
-    result = import_at_once("A m\nB m\nD m\nK m\nR m\nX x\n", [("m", m)])
-    expect result.exit_code == 1
-    expect result.stdout == """
-      accepted K
-      rejected A: requires R, which is rejected
-      rejected B: requires A, which is rejected because of R
-      rejected D: requires B, which is rejected because of R
-      rejected R: m.outline doesn't describe it
-      withdrawn X: x.outline is missing
-
-      """
-  })
-}
-
-test "a circle of choices with no way out is rejected, or withdrawn" {
-  m = """
-    unit A Algebra
-      requires A or B
-    unit B Biology
-      requires A
-    unit P Poetry
-      requires Q or R
-    unit Q Quanta
-      requires P
-    unit R Rhetoric
-      requires P or X
-    end
-
-    """
-  with_college(() => {
-    result = import_at_once("A m\nB m\nP m\nQ m\nR m\nX x\n", [("m", m)])
-    expect result.exit_code == 1
-    expect result.stdout == """
-      rejected A: requires A or B, and none was accepted
-      rejected A: option A leads back to it in a circle
-      rejected A: option B leads back to it in a circle
-      rejected B: requires A, which leads back to it in a circle
-      withdrawn P: requires Q or R, and none was accepted
-      withdrawn P: option Q leads back to it in a circle
-      withdrawn P: option R leads back to it in a circle
-      withdrawn P: its circle depends on x.outline, which failed
-      withdrawn Q: requires P, which leads back to it in a circle
-      withdrawn Q: its circle depends on x.outline, which failed
-      withdrawn R: requires P or X, and none was accepted
-      withdrawn R: option P leads back to it in a circle
-      withdrawn R: option X is withdrawn because x.outline failed
-      withdrawn X: x.outline is missing
-
-      """
-  })
-}
-
-test "a choice that's badly written makes its file invalid" {
-  outlines: [(Str, [u8])] = [
-    ("a", "unit A Algebra\n  requires B or\nend\n"),
-    ("b", "unit B Biology\n  requires A, C or D\nend\n"),
-    ("c", "unit C Civics\n  requires A or or or B\nend\n"),
-    ("d", "unit D Design\nunit or Operations Research\nend\n"),
-    ("e", "unit E Ethics\n  requires A or B,\nend\n"),
-    ("f", "unit F French\n  requires OR\nend\n"),
-  ]
-  with_college(() => {
-    result = import_at_once("A a\nB b\nC c\nD d\nE e\nF f\n", outlines)
-    expect result.exit_code == 1
-    expect result.stdout == """
-      withdrawn A: a.outline is invalid (line 2: expected 'requires CODE or CODE...')
-      withdrawn B: b.outline is invalid (line 2: expected 'requires CODE or CODE...')
-      withdrawn C: c.outline is invalid (line 2: expected 'requires CODE or CODE...')
-      withdrawn D: d.outline is invalid (line 2: 'or' can't be a unit's code)
-      withdrawn E: e.outline is invalid (line 2: a unit's code can only have ASCII letters, digits, '-', '_' and '.')
-      rejected F: requires OR, which isn't in the catalog
-
-      """
-  })
-}
-
-test "a narrowed unit gets a line for each lost option, in its place among the rejections" {
-  m = """
-    unit B Biology
-    unit A Algebra
-      requires TYPO or X or B
-      requires S or B or X or A
-    unit D Design
-      requires A
-    unit S Statics
-      requires R
-    end
-
-    """
-  with_college(() => {
-    result = import_at_once("X x\nA m\nR m\nS m\nB m\nD m\n", [("m", m)])
-    expect result.exit_code == 1
-    expect result.stdout == """
-      accepted B
-      accepted A
-      accepted D
-      withdrawn X: x.outline is missing
-      narrowed A: option TYPO isn't in the catalog
-      narrowed A: option X is withdrawn because x.outline failed
-      narrowed A: option S is rejected because of R
-      rejected R: m.outline doesn't describe it
-      rejected S: requires R, which is rejected
-
-      """
-  })
-}
-
-test "a lost option alone makes the exit code 1" {
-  with_college(() => {
-    result = import_at_once("A m\nB m\n", [
-      ("m", "unit A Algebra\n  requires B or MATH11\nunit B Biology\nend\n"),
-    ])
-    expect result.exit_code == 1
-    expect result.stdout
-      == "accepted B\naccepted A\nnarrowed A: option MATH11 isn't in the catalog\n"
-  })
-}
-
-test "an option that requires a narrowed unit isn't in a circle with it" {
-  m = "unit K Knots\nunit A Algebra\n  requires B or K\nunit B Biology\n  requires A TYPO\nend\n"
-  with_college(() => {
-    expect printed_report(import_at_once("A m\nB m\nK m\n", [("m", m)]).stdout) == """
-      narrowed A: option B is rejected
-      rejected B: requires TYPO, which isn't in the catalog
-
-      """
-  })
-}
-
-// Imports a college in which only department m delivers, and which has something to report.
-fn expect_printed_and_saved(units: Str, m: Str, printed: Str) {
-  with_college(() => {
-    result = import_at_once(units, [("m", m)])
-    expect result.exit_code == 1
-    expect result.stdout == printed
-    expect read_file("out/report.txt") == printed_report(printed)
-  })
-}
-
-test "of five lost options, three keep their lines and the rest share one" {
-  m = """
-    unit A Algebra
-      requires C or D or B or E or F or G
-    unit B Biology
-    end
-
-    """
-  expect_printed_and_saved("A m\nB m\nC x\nD x\nE x\nF x\nG x\n", m, """
-    accepted B
-    accepted A
-    narrowed A: option C is withdrawn because x.outline failed
-    narrowed A: option D is withdrawn because x.outline failed
-    narrowed A: option E is withdrawn because x.outline failed
-    narrowed A: 2 more options weren't accepted: F G
-    withdrawn C: x.outline is missing
-    withdrawn D: x.outline is missing
-    withdrawn E: x.outline is missing
-    withdrawn F: x.outline is missing
-    withdrawn G: x.outline is missing
-
-    """)
-}
-
-test "four lines aren't shortened, and an unknown or repeated option doesn't count" {
-  m = """
-    unit A Algebra
-      requires B or C or D or TYPO
-      requires F or E or D or C or B
-    unit B Biology
-    end
-
-    """
-  expect_printed_and_saved("A m\nB m\nC m\nD m\nE m\nF m\n", m, """
-    accepted B
-    accepted A
-    narrowed A: option C is rejected
-    narrowed A: option D is rejected
-    narrowed A: option TYPO isn't in the catalog
-    narrowed A: option F is rejected
-    narrowed A: option E is rejected
-    rejected C: m.outline doesn't describe it
-    rejected D: m.outline doesn't describe it
-    rejected E: m.outline doesn't describe it
-    rejected F: m.outline doesn't describe it
-
-    """)
-}
-
-test "the shared line stands where the last that it replaces stood, and unknown options stay" {
-  m = """
-    unit A Algebra
-      requires G or T1 or F or E or D or T2
-      requires D or B or C or T3
-    end
-
-    """
-  expect_printed_and_saved("A m\nB m\nC m\nD m\nE m\nF m\nG m\n", m, """
-    rejected A: requires G or T1 or F or E or D or T2, and none was accepted
-    rejected A: option G is rejected
-    rejected A: option T1 isn't in the catalog
-    rejected A: option F is rejected
-    rejected A: option E is rejected
-    rejected A: option T2 isn't in the catalog
-    rejected A: requires D or B or C or T3, and none was accepted
-    rejected A: 3 more options weren't accepted: D B C
-    rejected A: option T3 isn't in the catalog
-    rejected B: m.outline doesn't describe it
-    rejected C: m.outline doesn't describe it
-    rejected D: m.outline doesn't describe it
-    rejected E: m.outline doesn't describe it
-    rejected F: m.outline doesn't describe it
-    rejected G: m.outline doesn't describe it
-
-    """)
-}
-
-test "plain prerequisites' lines aren't counted or replaced" {
-  m = """
-    unit A Algebra
-      requires C or D or E or F or G
-    unit B Biology
-      requires C D E F G
-      requires A or C
-    end
-
-    """
-  expect_printed_and_saved("A m\nB m\nC x\nD x\nE x\nF x\nG x\n", m, """
-    withdrawn A: requires C or D or E or F or G, and none was accepted
-    withdrawn A: option C is withdrawn because x.outline failed
-    withdrawn A: option D is withdrawn because x.outline failed
-    withdrawn A: option E is withdrawn because x.outline failed
-    withdrawn A: 2 more options weren't accepted: F G
-    withdrawn B: requires C, which is withdrawn because x.outline failed
-    withdrawn B: requires D, which is withdrawn because x.outline failed
-    withdrawn B: requires E, which is withdrawn because x.outline failed
-    withdrawn B: requires F, which is withdrawn because x.outline failed
-    withdrawn B: requires G, which is withdrawn because x.outline failed
-    withdrawn B: requires A or C, and none was accepted
-    withdrawn B: option A is withdrawn because x.outline failed
-    withdrawn B: option C is withdrawn because x.outline failed
-    withdrawn C: x.outline is missing
-    withdrawn D: x.outline is missing
-    withdrawn E: x.outline is missing
-    withdrawn F: x.outline is missing
-    withdrawn G: x.outline is missing
-
-    """)
-}
-
-test "a met choice's options aren't counted for a unit that wasn't accepted" {
-  m = """
-    unit K Knots
-    unit A Algebra
-      requires F or E or K
-      requires B or C or D or A or E
-      requires B or C
-    unit B Biology
-      requires A
-    end
-
-    """
-  expect_printed_and_saved("A m\nB m\nC m\nD m\nE m\nF m\nK m\n", m, """
-    accepted K
-    rejected A: requires B or C or D or A or E, and none was accepted
-    rejected A: option B leads back to it in a circle
-    rejected A: option C is rejected
-    rejected A: option D is rejected
-    rejected A: 2 more options weren't accepted: A E
-    rejected A: requires B or C, and none was accepted
-    rejected B: requires A, which leads back to it in a circle
-    rejected C: m.outline doesn't describe it
-    rejected D: m.outline doesn't describe it
-    rejected E: m.outline doesn't describe it
-    rejected F: m.outline doesn't describe it
-
-    """)
-}
-
-test "options are shortened in the file's order, for each unit by itself" {
-  m = """
-    unit K Knots
-    unit A Algebra
-      requires K or H or G
-      requires F or K or E or H
-      requires D or C or K
-    unit B Biology
-      requires A or C or D
-    end
-
-    """
-  expect_printed_and_saved("C m\nD m\nE m\nA m\nB m\nK m\nF m\nG m\nH m\n", m, """
-    accepted K
-    accepted A
-    accepted B
-    rejected C: m.outline doesn't describe it
-    rejected D: m.outline doesn't describe it
-    rejected E: m.outline doesn't describe it
-    narrowed A: option H is rejected
-    narrowed A: option G is rejected
-    narrowed A: option F is rejected
-    narrowed A: 3 more options weren't accepted: E D C
-    narrowed B: option C is rejected
-    narrowed B: option D is rejected
-    rejected F: m.outline doesn't describe it
-    rejected G: m.outline doesn't describe it
-    rejected H: m.outline doesn't describe it
-
-    """)
-}
-
-test "a withdrawn unit keeps the first line that names a failed file, if it would have no other" {
-  m = """
-    unit A Algebra
-      requires B or C or D or E or Y or X
-    unit F Finance
-      requires B or C or D or X or E
-    unit K Knots
-    unit N Narrowed
-      requires B or C or D or X or E or K
-    end
-
-    """
-  expect_printed_and_saved("A m\nB m\nC m\nD m\nE m\nF m\nK m\nN m\nX x\nY y\n", m, """
-    accepted K
-    accepted N
-    withdrawn A: requires B or C or D or E or Y or X, and none was accepted
-    withdrawn A: option B is rejected
-    withdrawn A: option C is rejected
-    withdrawn A: option D is rejected
-    withdrawn A: option Y is withdrawn because y.outline failed
-    withdrawn A: 2 more options weren't accepted: E X
-    rejected B: m.outline doesn't describe it
-    rejected C: m.outline doesn't describe it
-    rejected D: m.outline doesn't describe it
-    rejected E: m.outline doesn't describe it
-    withdrawn F: requires B or C or D or X or E, and none was accepted
-    withdrawn F: option B is rejected
-    withdrawn F: option C is rejected
-    withdrawn F: option D is rejected
-    withdrawn F: option X is withdrawn because x.outline failed
-    withdrawn F: option E is rejected
-    narrowed N: option B is rejected
-    narrowed N: option C is rejected
-    narrowed N: option D is rejected
-    narrowed N: 2 more options weren't accepted: X E
-    withdrawn X: x.outline is missing
-    withdrawn Y: y.outline is missing
-
-    """)
-}
 
 test "an inbox that has hung before the worker starts is refused after --read-timeout" {
   with_college(() => {
@@ -1313,94 +821,6 @@ test "if nobody is reading its output, the worker stops and keeps its progress" 
     expect process.stderr() == "outline-import: standard output: it's closed\n"
     expect read_file("out/report.txt") is none
     expect run_import().exit_code == 0
-  })
-}
-
-// Chemistry can follow math or art. Physics, which it could also follow, never delivers.
-const chemistry_with_choices = """
-  unit CHEM1 Bonds
-    requires PHYS1 or MATH2 or ART1
-    requires ART1 or TYPO or MATH1 or PHYS1
-    requires CHEM9 or MATH1 or ART1
-  end
-
-  """
-
-fn expect_chemistry_narrowed() {
-  expect read_file("out/accepted.outline") == """
-    unit CHEM1 Bonds
-      requires MATH2 or ART1
-      requires ART1 or MATH1
-      requires MATH1 or ART1
-    {accepted_without_physics}
-    """
-  expect read_file("out/report.txt") == """
-    narrowed CHEM1: option PHYS1 is withdrawn because physics.outline failed
-    narrowed CHEM1: option TYPO isn't in the catalog
-    narrowed CHEM1: option CHEM9 isn't in the catalog
-    withdrawn PHYS1: physics.outline is missing
-
-    """
-}
-
-test "a unit doesn't wait for its other options, and they're only lost at the end" {
-  with_college(() => {
-    write_file(Department.chemistry.path(), chemistry_with_choices)
-    deliver([:art])
-    process = start_import()
-    wait(59s)
-    expect process.stdout() == "accepted ART1\naccepted CHEM1\n"
-    deliver([:math])
-    expect process.wait_for_exit(2s) == 1
-    expect_chemistry_narrowed()
-  })
-}
-
-test "choices give the same results whichever file finishes first" {
-  (art, chemistry, math) = (each(0, 10, 20), each(0, 10, 20), each(0, 10, 20))
-  with_college(() => {
-    (result, _, _, _) = tasks.all(
-      () => run_import(),
-      () => play(:art, :late(art)),
-      () => play(:math, :late(math)),
-      () => {
-        wait(1s * chemistry)
-        write_file(Department.chemistry.path(), chemistry_with_choices)
-      },
-    )
-    expect result.exit_code == 1
-    expect_chemistry_narrowed()
-  })
-}
-
-test "an interrupted run keeps the options that haven't been accepted yet" {
-  with_college(() => {
-    write_file(Department.chemistry.path(), chemistry_with_choices)
-    deliver([:art])
-    process = start_import()
-    wait(50s)
-    if each(true, false) {
-      power_loss()
-    } else {
-      process.signal(:term)
-      expect process.wait_for_exit(1s) == 143
-    }
-
-    remove_file(Department.chemistry.path())
-    deliver([:math])
-    expect run_import().exit_code == 1
-    expect_chemistry_narrowed()
-  })
-}
-
-// This leaves out disk errors, which can rightly make a missing file unreadable.
-test "a crash doesn't change what's narrowed" {
-  with_college(() => {
-    write_file(Department.chemistry.path(), chemistry_with_choices)
-    deliver([:art, :math])
-    _ = simulate(except: [:error], () => run_import())
-    finish_import()
-    expect_chemistry_narrowed()
   })
 }
 
