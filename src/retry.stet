@@ -2,7 +2,7 @@
 import backoff
 
 const first_pause = 100ms
-pub const longest_pause = 5s
+const longest_pause = 5s
 
 // A system error may say nothing about the file, so one at the deadline isn't the last word.
 const max_late_errors = 3
@@ -45,4 +45,10 @@ pub fn Retries.pause_after(edit self, attempt: Attempt) -> Duration? {
 
   if attempt.ended >= @deadline { return 0s }
   min(backoff.delay_after(@failures, first_pause, longest_pause), @deadline - attempt.ended)
+}
+
+// Returns how long a file that hung waits before it looks for room again. It's none once the
+// deadline has come, when the file is tried whether there's room or not.
+pub fn Retries.pause_for_room(self, now: MonotonicTime) -> Duration? {
+  if now >= @deadline { none } else { min(longest_pause, @deadline - now) }
 }

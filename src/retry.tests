@@ -22,3 +22,11 @@ test "only a system error is tried again after the deadline, and only twice" {
   expect pauses(0s, 0s, false).is_empty()
   expect pauses(0s, 0s, true) == [100ms, 100ms]
 }
+
+test "a file that hung looks for room every 5 s, until the deadline" {
+  start = Clock.monotonic()
+  retries = Retries.new(start + 1m)
+  expect retries.pause_for_room(start) == 5s
+  expect retries.pause_for_room(start + 58s) == 2s
+  expect retries.pause_for_room(start + each(1m, 2m)) is none
+}

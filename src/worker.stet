@@ -2,12 +2,12 @@
 // and takes the deliveries in the order that they finish.
 import io
 import queue
-import runtime
 import semaphore
 import system
 import tasks
 import ./catalog { Catalog }
 import ./inbox { Inbox, Stopped }
+import ./open_files
 import ./records { Records }
 import ./retry
 import ./term { Delivery, Problem, Term }
@@ -27,7 +27,8 @@ pub fn run(job: Job) -> Term {
   var state = Term.new(job.catalog)
   resume(edit state, job.records)
   departments = job.catalog.departments().filter(department => not state.deliveries.has(department))
-  with ReadSlots = semaphore.Semaphore.new(min(reads_at_once(job), departments.size)) {
+  slots = min(open_files.reads_at_once(job.max_reads), departments.size)
+  with ReadSlots = semaphore.Semaphore.new(slots) {
     queue.Queue<(Text, Delivery)>.new(departments.size).with_handle(finished => {
       _ = tasks.all(
         () => for _ in departments {
@@ -43,15 +44,6 @@ pub fn run(job: Job) -> Term {
   }
 
   state
-}
-
-// An attempt has a few files open at once. This leaves room for those, for the worker's own, and
-// for those that hung reads keep.
-const handles_per_read = 8
-
-fn reads_at_once(job: Job) -> Int {
-  handles = runtime.read(:handles) else return job.max_reads
-  min(job.max_reads, max(handles / handles_per_read, 1))
 }
 
 // Takes in the outlines that earlier runs received. Their files in the inbox aren't read again, so
@@ -95,28 +87,21 @@ fn fetch(job: Job, department: Str) -> Delivery {
       last_problem = problem
     }
 
-    if tasks.sleep(pause) is not :woke { fail Stopped {} }
-    if problem is :hung(_) { wait_for_room(job.deadline) }
+    sleep(pause)
+    if problem is :hung(_) { wait_for_room(retries) }
   }
 }
 
-// A read that's given up on keeps its file open, and a thread, until it's answered. So while many
-// files are open, one that hung isn't tried again before the deadline. Each file can then add just
-// two hung reads: one that was already due, and its last.
-fn wait_for_room(deadline: MonotonicTime) {
-  while is_crowded() {
-    time_left = deadline - Clock.monotonic()
-    if time_left <= 0s { return }
-    if tasks.sleep(min(retry.longest_pause, time_left)) is not :woke { fail Stopped {} }
+// Holds back a file that hung, since another attempt may leave one more file open.
+fn wait_for_room(retries: retry.Retries) {
+  while open_files.is_crowded() {
+    pause = retries.pause_for_room(Clock.monotonic()) else return
+    sleep(pause)
   }
 }
 
-// However many files may be open, hung reads mustn't use up the worker's threads or memory.
-const crowded_at_any_limit = 256
-
-fn is_crowded() -> Bool {
-  handles = runtime.read(:handles) else return false
-  runtime.read(:handles_open) is some(open) and open >= min(handles / 4, crowded_at_any_limit)
+fn sleep(pause: Duration) {
+  if tasks.sleep(pause) is not :woke { fail Stopped {} }
 }
 
 // This has a name so that a claim can tell it from the watchdog's looks at the clock during a read.
