@@ -17,10 +17,24 @@ pub type Inbox { folder: Path, read_timeout: Duration }
 
 pub fn Inbox.new(folder: Path, read_timeout: Duration) -> Inbox { Inbox { folder, read_timeout } }
 
+// An error from the system, and what the worker was doing when it came.
+data ReadError { step: Step, error: io.Error }
+type Step = opening_inbox | reading_file
+
+// What an error says of a department's file, or none if it's the worker's own. Running out of open
+// files would happen to a whole file too, so that ends the run, which can be picked up, and costs
+// no department its units.
+table department_problem(step: Step, reason: system.FsError) -> Problem? {
+  _              | :too_many => none
+  :opening_inbox | _         => :unreadable("the inbox can't be opened: {reason}")
+  :reading_file  | :missing  => :missing
+  :reading_file  | _         => :unreadable("{reason}")
+}
+
 // Whether the worker would have met this error whatever the departments had done.
 spec fn is_own_trouble(error: io.Error) -> Bool { error.reason is :too_many }
 
-// Makes one attempt to read a department's file. It fails if the worker is out of open files.
+// Makes one attempt to read a department's file. It fails if an error is the worker's own.
 pub fn Inbox.read(self, department: Str) -> Delivery {
   // An outline only comes from parsing all that was read from the department's own file.
   claim before io.Folder.open(_, name) { name == catalog.file_name(department) }
@@ -60,12 +74,11 @@ pub fn Inbox.read(self, department: Str) -> Delivery {
 
   claim before io.Folder.open_to_read(path) { path == @folder }
 
-  contents = @read_file(department) catch e {
+  contents = @read_with_timeout(catalog.file_name(department)) catch e {
     if tasks.is_canceled() { fail Stopped {} }
     return :failed(match e {
-      Problem(problem) => problem
       cores.Interrupted(_) => :hung(@read_timeout)
-      io.Error(error) => fail error
+      ReadError(met) => department_problem(met.step, met.error.reason) else fail met.error
     })
   }
 
@@ -77,25 +90,20 @@ pub fn Inbox.read(self, department: Str) -> Delivery {
   :received(parsed else fail Stopped {})
 }
 
-fn Inbox.read_file(self, department: Str) -> List<u8> {
+fn Inbox.read_with_timeout(self, name: Str) -> List<u8> {
   max_bytes = largest_file()
-  watchdog.limit(@read_timeout, () => {
-    @read_patiently(catalog.file_name(department), max_bytes) catch io.Error(e) {
-      if e.reason is :too_many { fail e }
-      fail if e.reason is :missing { Problem.missing } else { Problem.unreadable("{e.reason}") }
-    }
-  })
+  watchdog.limit(@read_timeout, () => @read_when_not_busy(name, max_bytes))
 }
 
 const pause_when_busy = 100ms
 
 // A file that's busy hasn't answered yet. That's a hang and not a system error, so this asks again
 // until the attempt's time is up.
-fn Inbox.read_patiently(self, name: Str, max_bytes: Int) -> List<u8> {
+fn Inbox.read_when_not_busy(self, name: Str, max_bytes: Int) -> List<u8> {
   loop {
-    return read_one_version(@open(name), max_bytes) catch io.Error(e) {
-      if e.reason is :busy and tasks.sleep(pause_when_busy) is :woke { continue }
-      fail e
+    return read_one_version(@open(name), max_bytes) catch io.Error(error) {
+      if error.reason is :busy and tasks.sleep(pause_when_busy) is :woke { continue }
+      fail ReadError { step: :reading_file, error }
     }
   }
 }
@@ -103,9 +111,8 @@ fn Inbox.read_patiently(self, name: Str, max_bytes: Int) -> List<u8> {
 // A Folder follows no links, so a department can't have the worker read a file outside the inbox.
 // It's closed before the read, since one that hangs keeps all of its files open.
 fn Inbox.open(self, name: Str) -> io.File {
-  folder = io.Folder.open_to_read(@folder) catch e {
-    if e.reason is :too_many { fail e }
-    fail Problem.unreadable("the inbox can't be opened: {e.reason}")
+  folder = io.Folder.open_to_read(@folder) catch error {
+    fail ReadError { step: :opening_inbox, error }
   }
 
   folder.open(name)
