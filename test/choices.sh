@@ -2,6 +2,7 @@
 # Gives the built program, $PROGRAM, long choices and long chains of them, in the shapes that would
 # show a slow search or a deep recursion. It runs in an empty folder.
 set -e
+. "$(dirname "$0")/helpers.sh"
 
 # The largest file here is under 8 MB, which this allows on any machine.
 export STET_MEMORY=4G
@@ -28,11 +29,8 @@ import() {
   test $code = "$1"
 }
 
-# printed COUNT PATTERN
-printed() { test "$(grep -c "$2" printed)" = "$1"; }
-
-# replaced BEGINNING PREFIX FIRST LAST: one line has that beginning, and then just these codes.
-replaced() {
+# expect_replaced BEGINNING PREFIX FIRST LAST: one line begins so, and then has just these codes.
+expect_replaced() {
   { printf %s "$1"; seq -f " $2%.0f" "$3" "$4" | tr -d '\n'; echo; } > expected
   grep "^$1" printed | cmp - expected
 }
@@ -51,11 +49,11 @@ import 1 '
   unit("B49999")
   for (i = 0; i < 50000; i++) list("X" i, "x")'
 grep -qx '  requires B49999' out/accepted.outline
-printed 49999 "^narrowed A: option B.* isn't in the catalog$"
-printed 1 '^withdrawn W: requires X0 or .* or X49999, and none was accepted$'
-printed 3 '^withdrawn W: option X.* because x.outline failed$'
-printed 3 '^withdrawn W: option X[012] '
-replaced "withdrawn W: 49997 more options weren't accepted:" X 3 49999
+expect_printed 49999 "^narrowed A: option B.* isn't in the catalog$"
+expect_printed 1 '^withdrawn W: requires X0 or .* or X49999, and none was accepted$'
+expect_printed 3 '^withdrawn W: option X.* because x.outline failed$'
+expect_printed 3 '^withdrawn W: option X[012] '
+expect_replaced "withdrawn W: 49997 more options weren't accepted:" X 3 49999
 
 # A narrowed unit loses 50,000 options of the catalog. A withdrawn one has them too, and only the
 # option after them is from a failed file.
@@ -64,11 +62,11 @@ import 1 '
   unit("W"); long_choice("R", " or X")
   unit("K"); list("X", "x")
   for (i = 0; i < 50000; i++) list("R" i, "m")'
-printed 4 '^narrowed A: '
-replaced "narrowed A: 49997 more options weren't accepted:" R 3 49999
-printed 6 '^withdrawn W: '
-replaced "withdrawn W: 49997 more options weren't accepted:" R 3 49999
-printed 1 '^withdrawn W: option X is withdrawn because x.outline failed$'
+expect_printed 4 '^narrowed A: '
+expect_replaced "narrowed A: 49997 more options weren't accepted:" R 3 49999
+expect_printed 6 '^withdrawn W: '
+expect_replaced "withdrawn W: 49997 more options weren't accepted:" R 3 49999
+expect_printed 1 '^withdrawn W: option X is withdrawn because x.outline failed$'
 grep -v '^accepted ' printed | cmp - out/report.txt
 
 # One unit has 50,000 choices, which are met one at a time, and another has as many that never are.
@@ -77,9 +75,9 @@ import 1 '
   unit("R"); for (i = 0; i < 50000; i++) requires("R or TYPO" i)
   for (i = 0; i < 50000; i++) unit("B" i)
   list("X", "x")'
-printed 1 '^narrowed A: '
-printed 50000 '^rejected R: requires R or TYPO.*, and none was accepted$'
-printed 1 '^rejected R: option R leads back to it in a circle$'
+expect_printed 1 '^narrowed A: '
+expect_printed 50000 '^rejected R: requires R or TYPO.*, and none was accepted$'
+expect_printed 1 '^rejected R: option R leads back to it in a circle$'
 
 # A circle of 150,000 choices has one way out, at its far end.
 circle='
@@ -88,16 +86,16 @@ circle='
     requires(i < 149999 ? "TYPO or C" (i + 1) : "C0 or OUT")
   }'
 import 1 "$circle; unit(\"OUT\")"
-printed 150001 '^accepted '
-printed 149999 "^narrowed C.*: option TYPO isn't in the catalog$"
+expect_printed 150001 '^accepted '
+expect_printed 149999 "^narrowed C.*: option TYPO isn't in the catalog$"
 
 # That way out is lost.
 import 1 "$circle; list(\"OUT\", \"x\")"
-printed 150000 '^withdrawn C.*: option C.* leads back to it in a circle$'
-printed 149999 ': its circle depends on x.outline, which failed$'
+expect_printed 150000 '^withdrawn C.*: option C.* leads back to it in a circle$'
+expect_printed 149999 ': its circle depends on x.outline, which failed$'
 
 # A chain of 150,000 choices ends in a lost unit.
 import 1 '
   for (i = 0; i < 150000; i++) { unit("C" i); requires("C" (i + 1) " or TYPO") }
   list("C150000", "x")'
-printed 150000 '^withdrawn C.*: option C.* is withdrawn because x.outline failed$'
+expect_printed 150000 '^withdrawn C.*: option C.* is withdrawn because x.outline failed$'

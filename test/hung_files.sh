@@ -2,17 +2,15 @@
 # Has calls on some files hang, while the built program, $PROGRAM, has a low limit on open files.
 # Only a real call keeps its file open once it's given up on. It runs in an empty folder.
 set -e
-strace -o /dev/null true || { echo "it needs strace" > "$SKIP_FILE"; exit 0; }
+. "$(dirname "$0")/helpers.sh"
+skip_without_strace
 
-# make_college FOLDER COUNT: goes to a new folder, in which so many departments have a whole file.
-make_college() {
+# enter_college FOLDER COUNT: goes to a new folder, in which so many departments have a whole file.
+enter_college() {
   mkdir -p "$1/hanging"
   cd "$1"
   ln -s hanging inbox
-  for i in $(seq "$2"); do
-    echo "U$i d$i" >> catalog
-    printf 'unit U%s Title\nend\n' "$i" > "inbox/d$i.outline"
-  done
+  make_whole_college "$2"
 }
 
 # mend_after SECONDS: from then on, new calls are answered, though those that hung still hang.
@@ -46,14 +44,14 @@ reads=read,pread64,preadv,preadv2
 
 # An eighth of the limit may hang, in any call, with any number of jobs.
 hang_to_the_end() {
-  make_college "$1-$2-$3" $(($1 / 8 + 10))
+  enter_college "$1-$2-$3" $(($1 / 8 + 10))
   run_import "$1" $(($1 / 8)) "$2" 30s --jobs "$3" --deadline 15s
   expect_withdrawn $(($1 / 8))
 }
 
 # Files that answer again are imported, even though there was no room to try them meanwhile.
 answer_by_the_deadline() {
-  make_college by_the_deadline 18
+  enter_college by_the_deadline 18
   mend_after 12
   run_import 64 8 $reads 30s --deadline 15s
   expect_withdrawn 0
@@ -61,7 +59,7 @@ answer_by_the_deadline() {
 
 # answer_early LIMIT TIME: while there's room, or once there is again, that needs no deadline.
 answer_early() {
-  make_college "early-$1" 18
+  enter_college "early-$1" 18
   mend_after 2
   began=$(date +%s)
   run_import "$1" 8 $reads "$2" --deadline 50s

@@ -2,6 +2,7 @@
 # Gives the built program, $PROGRAM, far more than a college has, in the shapes that would show a
 # slow search or a deep recursion. It runs in an empty folder.
 set -e
+. "$(dirname "$0")/helpers.sh"
 
 # The largest file here is under 2 MB, and this allows 4 MB on any machine.
 export STET_MEMORY=2G
@@ -33,7 +34,7 @@ code=0
 (ulimit -n 256; exec "$PROGRAM" catalog inbox out --deadline 1s > printed 2> log) || code=$?
 test $code = 1
 
-test "$(grep -c '^accepted ' printed)" = $((n + 1))
+expect_printed $((n + 1)) '^accepted '
 test "$(grep '^accepted ' printed | tail -n 1)" = 'accepted TOP'
 test "$(grep -c '^rejected R.* in a circle$' out/report.txt)" = $n
 test "$(grep -c '^withdrawn W.* because lost0.outline failed$' out/report.txt)" = $n

@@ -2,10 +2,10 @@
 # Asks the built program, $PROGRAM, for more jobs than it may have files open. It runs in an empty
 # folder.
 set -e
+. "$(dirname "$0")/helpers.sh"
 
-mkdir inbox
-seq 3000 | sed 's/.*/U& d&/' > catalog
-for i in $(seq 300 300 3000); do printf 'unit U%s Title\nend\n' "$i" > "inbox/d$i.outline"; done
+make_college 3000
+deliver $(seq 300 300 3000)
 
 code=0
 (ulimit -n 64; exec "$PROGRAM" catalog inbox out --deadline 0s --jobs 3000 > printed 2> log) \
@@ -14,4 +14,4 @@ test $code = 1 || { tail -n 1 log; exit 1; }
 
 # Every file that's there is imported, and the rest are called missing.
 if grep -m 1 -v 'is missing$' out/report.txt; then exit 1; fi
-test "$(grep -c '^accepted ' printed)" = 10
+expect_printed 10 '^accepted '

@@ -2,12 +2,9 @@
 # Suspends the built program, $PROGRAM, for longer than --read-timeout, again and again, while it's
 # making its last reads of whole files. It runs in an empty folder.
 set -e
+. "$(dirname "$0")/helpers.sh"
 
-mkdir inbox
-for i in $(seq 2000); do
-  echo "U$i d$i" >> catalog
-  printf 'unit U%s Title\nend\n' "$i" > "inbox/d$i.outline"
-done
+make_whole_college 2000
 
 : > printed
 "$PROGRAM" catalog inbox out --deadline 0s --read-timeout 2s > printed 2> log &
@@ -23,4 +20,4 @@ for _ in 1 2 3; do
 done
 
 wait "$worker" || { cat log out/report.txt; exit 1; }
-test "$(grep -c '^accepted ' printed)" = 2000
+expect_printed 2000 '^accepted '

@@ -1,7 +1,8 @@
 #!/bin/sh
-# Rewrites a file again and again, as `cp` does, while the built program, $PROGRAM, is reading it. A
-# simulated read is too brief for that. It runs in an empty folder.
+# Rewrites a file with ever longer versions, by `cp`, while the built program, $PROGRAM, is reading
+# it. A simulated read is too brief for that. It runs in an empty folder.
 set -e
+. "$(dirname "$0")/helpers.sh"
 
 # write_version N: its first and last units have N for a title, and it's longer than the one before.
 # The comment between them makes it too long to be read in one piece.
@@ -11,13 +12,8 @@ write_version() {
   cp next file
 }
 
-# Every department's file is the same one, so that each rewrite meets many reads.
-mkdir inbox
 write_version 1
-for i in $(seq 300); do
-  echo "U$i d$i" >> catalog
-  ln file "inbox/d$i.outline"
-done
+make_linked_college 300 file
 
 "$PROGRAM" catalog inbox out --jobs 40 > printed 2> log &
 worker=$!

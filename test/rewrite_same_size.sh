@@ -3,6 +3,7 @@
 # program, $PROGRAM, is reading it. Even one real read can return parts of both, which a simulated
 # one can't. It runs in an empty folder.
 set -e
+. "$(dirname "$0")/helpers.sh"
 
 # keep_doing COMMAND...: repeats it in the background, until `stop_writer`.
 keep_doing() {
@@ -16,17 +17,12 @@ trap stop_writer EXIT
 switch_versions() { cp -p old file; cp -p new file; }
 add_comment() { echo '#' >> file; }
 
-for version in old new; do { seq 3000 | sed "s/.*/unit X& $version/"; echo end; } > $version; done
+for version in old new; do { seq 3000 | sed "s/.*/unit U& $version/"; echo end; } > $version; done
 touch -d yesterday old
 touch -r old new
 
-# Every department's file is the same one, so that each rewrite meets many reads.
-mkdir inbox
 cp -p old file
-for i in $(seq 300); do
-  echo "X$i d$i" >> catalog
-  ln file "inbox/d$i.outline"
-done
+make_linked_college 300 file
 
 old=$(cksum < old)
 new=$(cksum < new)
@@ -47,4 +43,4 @@ rm -rf out
 head -n 20 catalog > few
 keep_doing add_comment
 "$PROGRAM" few inbox out --deadline 0s > printed || test $? = 1
-test "$(grep -c '^accepted ' printed)" = 20
+expect_printed 20 '^accepted '

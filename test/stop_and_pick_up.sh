@@ -1,6 +1,6 @@
 #!/bin/sh
-# Plays the departments against the built program, $PROGRAM, with real files and signals. It runs in
-# an empty folder.
+# Stops the built program, $PROGRAM, with real signals, and has it pick up again. Its inbox also has
+# a pipe, a link, a folder and a huge file, which it can't read. It runs in an empty folder.
 set -e
 
 # wait_for TEST...: waits up to 30 seconds for the test to pass.
