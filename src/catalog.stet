@@ -1,5 +1,5 @@
 // The registrar's catalog, which has a line such as "MATH101 math" for each unit. It sets the order
-// of the report, and says whose units are lost when a file never arrives.
+// of the report, and says whose units are withdrawn when a file never arrives.
 import ./lines
 
 pub data Catalog {

@@ -143,18 +143,18 @@ pub fn Analysis.new(settled: Term) -> Analysis {
   })
 
   circles = needs.strongly_connected_components()
-  var lost = List<Int>(), faulty = List<Int>()
+  var with_failed_file = List<Int>(), with_other_fault = List<Int>()
   for node in 0..owners.size {
     code = owners.key_at(node)
     if has_failed_file(settled, code) {
-      lost.push(node)
+      with_failed_file.push(node)
     } else if needs.is_on_cycle(circles, node) or not is_fully_known(settled, code) {
-      faulty.push(node)
+      with_other_fault.push(node)
     }
   }
 
-  // The lost units come first, so that whatever depends on a failed file counts as withdrawn.
-  suspects = lost + faulty
+  // Failed files come first, so that whatever depends on one counts as withdrawn.
+  suspects = with_failed_file + with_other_fault
 
   // allow(slow-guard): it's one pass over the suspects, once in a run.
   origins = needs.first_goal(suspects).map(first => first.map(at => suspects[at]))
@@ -251,7 +251,8 @@ fn Analysis.unmet_choices(self, settled: Term, code: Str, choices: [List<Text>])
   found
 }
 
-// The options of an accepted unit that weren't accepted, each once, in its file's order.
+// An accepted unit has lost those of its options that weren't accepted. This returns each once, in
+// its file's order.
 pub fn lost_options(settled: Term, code: Str) -> List<Text> {
   claim every option: Text { result.has(option) == has_lost(settled, code, option) }
 

@@ -104,7 +104,7 @@ fn parse_lines(all_lines: [Line]) -> Outline {
     match words {
       ["unit", code, _, ..] => {
         line.check_code(code)
-        if units.has(code) { fail line.mistake("{shortened(code)} is described twice") }
+        if units.has(code) { fail line.mistake("{quote(code)} is described twice") }
         proof controls.words_have_no_control(line.text)
         proof controls.joining_adds_no_control(words[2..])
         units[code] = Unit { title: words[2..].join(" "), requirements: Requirements {} }
@@ -167,7 +167,7 @@ fn is_choice(words: [Str]) -> Bool {
 const longest_quote = 40
 
 // The report repeats a file's mistake for each of its units, so a mistake can't quote much.
-fn shortened(code: Str) -> Text {
+fn quote(code: Str) -> Text {
   if code.size <= longest_quote { code } else { "{code.first_bytes(longest_quote)}..." }
 }
 

@@ -84,7 +84,7 @@ fn Records.check_unfinished(self) {
   }
 }
 
-// With another catalog, the copies might be another term's, or an accepted unit might be lost.
+// Another catalog might take back an accepted unit, or the copies might be another term's.
 fn Records.keep_catalog(self, units: Catalog) {
   listing = units.format()
   if not @folder.exists(catalog_file) {

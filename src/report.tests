@@ -96,7 +96,7 @@ fn random_college(edit rng: random.Rng, max_options: Int = 4) -> College {
 }
 
 fn College.problem(self, unit: Int) -> Problem? { @problems[try @units.get(unit)?.department] }
-fn College.is_lost(self, unit: Int) -> Bool { @problem(unit) is not none }
+fn College.has_failed_file(self, unit: Int) -> Bool { @problem(unit) is not none }
 
 // The prerequisites that the importer gets to hear of.
 fn College.needs(self, unit: Int) -> List<Int> {
@@ -113,7 +113,7 @@ fn College.dependencies(self, unit: Int) -> List<Int> {
 }
 
 fn College.is_heard_of(self, unit: Int) -> Bool {
-  unit < @units.size and @units[unit].is_described and not @is_lost(unit)
+  unit < @units.size and @units[unit].is_described and not @has_failed_file(unit)
 }
 
 // The unit, and all that it depends on.
@@ -135,7 +135,9 @@ fn College.is_at_fault(self, unit: Int) -> Bool {
 
 fn College.goes_through(self, unit: Int) -> Bool { @accepted.has(unit) }
 
-fn College.is_withdrawn(self, unit: Int) -> Bool { @chain(unit).any(other => @is_lost(other)) }
+fn College.is_withdrawn(self, unit: Int) -> Bool {
+  @chain(unit).any(other => @has_failed_file(other))
+}
 
 fn College.causes(self, unit: Int) -> List<Cause> {
   department = "d{@units[unit].department}"
@@ -149,11 +151,11 @@ fn College.causes(self, unit: Int) -> List<Cause> {
     for option in options { found.push_unique(:option("U{option}", @fate(unit, option))) }
   }
 
-  if @chain(unit).filter(other => @is_lost(other)).min() is some(first_lost) {
+  if @chain(unit).filter(other => @has_failed_file(other)).min() is some(first) {
     if not found.any(
       cause => cause is :prerequisite(_, :withdrawn(_)) | :option(_, :withdrawn(_))
     ) {
-      found.push(:withdrawn_circle("d{@units[first_lost].department}"))
+      found.push(:withdrawn_circle("d{@units[first].department}"))
     }
   }
 
@@ -163,8 +165,8 @@ fn College.causes(self, unit: Int) -> List<Cause> {
 fn College.fate(self, unit: Int, needed: Int) -> Fate {
   if needed == @units.size { return :unknown }
   if @chain(needed).has(unit) and @dependencies(unit).has(needed) { return :circle }
-  if @chain(needed).filter(other => @is_lost(other)).min() is some(first_lost) {
-    return :withdrawn("d{@units[first_lost].department}")
+  if @chain(needed).filter(other => @has_failed_file(other)).min() is some(first) {
+    return :withdrawn("d{@units[first].department}")
   }
 
   origin = @chain(needed).filter(other => @is_at_fault(other)).min() else panic("it was rejected")
@@ -273,8 +275,8 @@ test "every withdrawn unit has a line that names a failed file, its own or one t
     for unit in 0..college.units.size {
       own_lines = text.lines().filter(line => line.starts_with("withdrawn U{unit}: "))
       failed_files = college.chain(unit)
-        .filter(other => college.is_lost(other))
-        .map(lost => "d{college.units[lost].department}.outline")
+        .filter(other => college.has_failed_file(other))
+        .map(other => "d{college.units[other].department}.outline")
       if failed_files.is_empty() {
         expect own_lines.is_empty()
       } else {

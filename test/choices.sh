@@ -89,12 +89,12 @@ import 1 "$circle; unit(\"OUT\")"
 expect_printed 150001 '^accepted '
 expect_printed 149999 "^narrowed C.*: option TYPO isn't in the catalog$"
 
-# That way out is lost.
+# That way out's file fails.
 import 1 "$circle; list(\"OUT\", \"x\")"
 expect_printed 150000 '^withdrawn C.*: option C.* leads back to it in a circle$'
 expect_printed 149999 ': its circle depends on x.outline, which failed$'
 
-# A chain of 150,000 choices ends in a lost unit.
+# A chain of 150,000 choices ends in a unit whose file failed.
 import 1 '
   for (i = 0; i < 150000; i++) { unit("C" i); requires("C" (i + 1) " or TYPO") }
   list("C150000", "x")'

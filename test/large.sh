@@ -24,9 +24,9 @@ awk -v n=$n '
     for (i = 0; i < n; i++) print "  requires C" i > open_file
     for (i = n - 1; i >= 0; i--) describe("C" i, "chain" int(i * 200 / n), i ? "C" (i - 1) : "")
     for (i = 0; i < n; i++) describe("R" i, "ring", "R" (i + 1) % n)
-    for (i = 0; i < n; i++) describe("W" i, "withdrawn", i ? "W" (i - 1) : "L0")
+    for (i = 0; i < n; i++) describe("W" i, "withdrawn", i ? "W" (i - 1) : "A0")
     end_file()
-    for (i = 0; i < 2000; i++) print "L" i, "lost" i > "catalog"
+    for (i = 0; i < 2000; i++) print "A" i, "absent" i > "catalog"
   }'
 
 # There are more departments than the worker may have files open.
@@ -37,18 +37,18 @@ test $code = 1
 expect_printed $((n + 1)) '^accepted '
 test "$(grep '^accepted ' printed | tail -n 1)" = 'accepted TOP'
 test "$(grep -c '^rejected R.* in a circle$' out/report.txt)" = $n
-test "$(grep -c '^withdrawn W.* because lost0.outline failed$' out/report.txt)" = $n
-test "$(grep -c '^withdrawn L.* is missing$' out/report.txt)" = 2000
-grep '^[RWL]' catalog | cut -d ' ' -f 1 > expected
+test "$(grep -c '^withdrawn W.* because absent0.outline failed$' out/report.txt)" = $n
+test "$(grep -c '^withdrawn A.* is missing$' out/report.txt)" = 2000
+grep '^[RWA]' catalog | cut -d ' ' -f 1 > expected
 cut -d ' ' -f 2 out/report.txt | tr -d : | cmp - expected
 
-# One unit of the ring now needs a lost one, so each of the others gets a line for that file.
-awk '{ print } $0 == "unit R0 Title" { print "  requires L7" }' inbox/ring.outline > ring
+# One unit of the ring now needs one whose file failed, so each of the others gets a line for it.
+awk '{ print } $0 == "unit R0 Title" { print "  requires A7" }' inbox/ring.outline > ring
 mv ring inbox/ring.outline
 code=0
 "$PROGRAM" catalog inbox again --deadline 0s > printed || code=$?
 test $code = 1
 
 test "$(grep -c '^withdrawn R.* in a circle$' again/report.txt)" = $n
-test "$(grep -c ': its circle depends on lost7.outline, which failed$' again/report.txt)" = $((n - 1))
-grep -qx 'withdrawn R0: requires L7, which is withdrawn because lost7.outline failed' again/report.txt
+test "$(grep -c ': its circle depends on absent7.outline, which failed$' again/report.txt)" = $((n - 1))
+grep -qx 'withdrawn R0: requires A7, which is withdrawn because absent7.outline failed' again/report.txt

@@ -41,7 +41,7 @@ test "a unit that only depends on a failed file through its circle is told which
   })
 }
 
-test "of several failed files behind a circle, that of the catalog's first lost unit is named" {
+test "of several failed files behind a circle, the one whose unit is first in the catalog is named" {
   m = "unit A Algebra\n  requires B TYPO C\nunit B Biology\n  requires X A\n"
     + "unit C Civics\n  requires A Y\nend\n"
   with_college(() => {

@@ -181,8 +181,8 @@ test "an import isn't picked up with another catalog, or from a damaged copy" {
     interrupt_import()
     reordered = listing.lines().reversed().join("\n")
     reassigned = listing.replace("MATH1 math", "MATH1 art")
-    shortened = listing.replace("MATH1 math\n", "")
-    for other in [reordered, reassigned, shortened] {
+    incomplete = listing.replace("MATH1 math\n", "")
+    for other in [reordered, reassigned, incomplete] {
       write_file("catalog", other)
       expect run_import() == refusal(
         "this import began with another catalog: see out/catalog.txt, or name a new folder"
