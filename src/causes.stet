@@ -34,6 +34,174 @@ pub fn Cause.withdraws(self) -> Bool {
   }
 }
 
+// What's known of the whole graph of dependencies. A unit's node is its position in the catalog.
+pub type Analysis {
+  // Two units have the same label if each depends on the other.
+  circles: Components,
+  // For each unit, the one whose own fault it's traced to. It's none for an accepted unit.
+  origins: List<Int?>,
+}
+
+pub fn Analysis.new(settled: Term) -> Analysis {
+  owners = settled.catalog.owners
+  needs = Graph.filled_by(owners.size, (edges, node) => {
+    if settled.admissions.offers.get(owners.key_at(node)) is some(offer) {
+      edges.add_all(offer.requirements.prerequisites.filter_map(code => owners.position(code)))
+      edges.add_all(
+        needed_options(settled, offer.requirements).filter_map(code => owners.position(code))
+      )
+    }
+  })
+
+  circles = needs.strongly_connected_components()
+  var with_failed_file = List<Int>(), with_other_fault = List<Int>()
+  for node in 0..owners.size {
+    code = owners.key_at(node)
+    if has_failed_file(settled, code) {
+      with_failed_file.push(node)
+    } else if needs.is_on_cycle(circles, node) or not is_fully_known(settled, code) {
+      with_other_fault.push(node)
+    }
+  }
+
+  // Failed files come first, so that whatever depends on one counts as withdrawn.
+  suspects = with_failed_file + with_other_fault
+
+  // allow(slow-guard): it's one pass over the suspects, once in a run.
+  origins = needs.first_goal(suspects).map(first => first.map(at => suspects[at]))
+  Analysis { circles, origins }
+}
+
+// The options that a unit depends on. A choice that's met counts for nothing, whatever became of
+// its other options.
+fn needed_options(settled: Term, needs: Requirements) -> List<Text> {
+  needs.choices.filter(choice => not is_met(settled, choice)).flat_map(choice => copy choice)
+}
+
+fn is_met(settled: Term, choice: [Text]) -> Bool {
+  choice.any(option => settled.admissions.is_accepted(option))
+}
+
+fn has_failed_file(settled: Term, code: Str) -> Bool {
+  settled.deliveries[settled.catalog.owners[code]] is :failed(_)
+}
+
+// Whether the unit was described, and all that it directly depends on is in the catalog.
+fn is_fully_known(settled: Term, code: Str) -> Bool {
+  offer = settled.admissions.offers.get(code) else return false
+  owners = settled.catalog.owners
+  offer.requirements.prerequisites.all(other => owners.has(other))
+    and needed_options(settled, offer.requirements).all(other => owners.has(other))
+}
+
+fn Analysis.origin(self, settled: Term, code: Str) -> Text {
+  origin = @origins[node_of(settled, code)] else panic("a unit is only held because of a fault")
+  settled.catalog.owners.key_at(origin)
+}
+
+fn node_of(settled: Term, code: Str) -> Int {
+  settled.catalog.owners.position(code) else panic("the unit is in the catalog")
+}
+
+// Returns why a unit of the catalog wasn't accepted. If it was described, there's a cause for each
+// prerequisite that wasn't accepted, then those of its unmet choices, and one more if it's
+// withdrawn and none of those says why.
+pub fn Analysis.causes(self, settled: Term, code: Str) -> List<Cause> {
+  claim result.is_empty() == settled.admissions.is_accepted(code)
+  claim every cause in result { cause.is_borne_out(settled, code) }
+
+  offer = settled.admissions.offers.get(code) else {
+    department = settled.catalog.owners[code]
+    return match settled.deliveries[department] {
+      :failed(problem) => [:file_failed(department, problem)]
+      :received(_) => [:not_described(department)]
+    }
+  }
+
+  if settled.admissions.is_accepted(code) { return [] }
+  var found = @unmet_prerequisites(settled, code, offer.requirements.prerequisites)
+  found.append(@unmet_choices(settled, code, offer.requirements.choices))
+  if @withdrawn_circle(settled, code, found) is some(cause) { found.push(cause) }
+  found
+}
+
+fn Analysis.unmet_prerequisites(
+  self,
+  settled: Term,
+  code: Str,
+  prerequisites: [Text],
+) -> List<Cause> {
+  prerequisites
+    .filter(other => not settled.admissions.is_accepted(other))
+    .map(other => Cause.prerequisite(other, @fate(settled, code, other)))
+}
+
+// Returns a cause for each unmet choice, followed by one for each of its options. None is repeated.
+fn Analysis.unmet_choices(self, settled: Term, code: Str, choices: [List<Text>]) -> List<Cause> {
+  proved require settled.admissions.offers.get(code) is some(offer)
+    and offer.requirements.choices == choices
+  proved require not settled.admissions.turns.has(code)
+
+  claim result.is_empty() == every choice in choices {
+    any option in choice { settled.admissions.turns.has(option) }
+  }
+
+  claim every cause in result { cause.is_borne_out(settled, code) }
+
+  var found = List<Cause>(), seen_choices = Set<List<Text>>(), seen_options = Set<Text>()
+  for at, choice in choices {
+    invariant found.is_empty() == every earlier in choices[..at] {
+      any option in earlier { settled.admissions.turns.has(option) }
+    }
+
+    invariant if found.is_empty() { seen_choices.is_empty() }
+    invariant every cause in found { cause.is_borne_out(settled, code) }
+
+    if is_met(settled, choice) or not seen_choices.add(choice) { continue }
+    found.push(:unmet_choice(choice))
+    for option in choice {
+      if seen_options.add(option) { found.push(:option(option, @fate(settled, code, option))) }
+    }
+  }
+
+  found
+}
+
+// If a unit depends on a failed file, but none of its other causes names one, then that file is
+// behind another unit in its circle.
+fn Analysis.withdrawn_circle(self, settled: Term, code: Str, others: [Cause]) -> Cause? {
+  if others.any(cause => cause.withdraws()) { return none }
+  origin = @origin(settled, code)
+  if not has_failed_file(settled, origin) { return none }
+  :withdrawn_circle(settled.catalog.owners[origin])
+}
+
+// An accepted unit has lost those of its options that weren't accepted. This returns each once, in
+// its file's order.
+pub fn lost_options(settled: Term, code: Str) -> List<Text> {
+  claim every option: Text { result.has(option) == has_lost(settled, code, option) }
+
+  options = settled.admissions.offers[code].requirements.choices.flat_map(choice => copy choice)
+  Set.of(options.filter(option => not settled.admissions.is_accepted(option))).into_list()
+}
+
+// Returns a cause for each option that an accepted unit lost.
+pub fn Analysis.losses(self, settled: Term, code: Str) -> List<Cause> {
+  lost_options(settled, code).map(option => Cause.option(option, @fate(settled, code, option)))
+}
+
+fn Analysis.fate(self, settled: Term, code: Str, required: Str) -> Fate {
+  claim result.is_borne_out(settled, required)
+
+  owners = settled.catalog.owners
+  node = owners.position(required) else return :unknown
+  if @circles.labels[node] == @circles.labels[node_of(settled, code)] { return :circle }
+  origin = @origin(settled, required)
+  if has_failed_file(settled, origin) { :withdrawn(owners[origin]) } else { :rejected(origin) }
+}
+
+// --- The terms that claims use, here and in the report. None of them runs. ---
+
 // Whether the term bears the cause out. This doesn't follow chains of prerequisites, so it leaves
 // out whether there's a circle, and whether the origin or the failed file is the one to blame.
 pub spec fn Cause.is_borne_out(self, settled: Term, code: Str) -> Bool {
@@ -121,156 +289,4 @@ pub spec fn Cause.tells_of(self, option: Str) -> Bool {
     :more_options(options) => options.has(option)
     else => false
   }
-}
-
-// What's known of the whole graph of dependencies. A unit's node is its position in the catalog.
-pub type Analysis {
-  // Two units have the same label if each depends on the other.
-  circles: Components,
-  // For each unit, the one whose own fault it's traced to. It's none for an accepted unit.
-  origins: List<Int?>,
-}
-
-pub fn Analysis.new(settled: Term) -> Analysis {
-  owners = settled.catalog.owners
-  needs = Graph.filled_by(owners.size, (edges, node) => {
-    if settled.admissions.offers.get(owners.key_at(node)) is some(offer) {
-      edges.add_all(offer.requirements.prerequisites.filter_map(code => owners.position(code)))
-      edges.add_all(
-        needed_options(settled, offer.requirements).filter_map(code => owners.position(code))
-      )
-    }
-  })
-
-  circles = needs.strongly_connected_components()
-  var with_failed_file = List<Int>(), with_other_fault = List<Int>()
-  for node in 0..owners.size {
-    code = owners.key_at(node)
-    if has_failed_file(settled, code) {
-      with_failed_file.push(node)
-    } else if needs.is_on_cycle(circles, node) or not is_fully_known(settled, code) {
-      with_other_fault.push(node)
-    }
-  }
-
-  // Failed files come first, so that whatever depends on one counts as withdrawn.
-  suspects = with_failed_file + with_other_fault
-
-  // allow(slow-guard): it's one pass over the suspects, once in a run.
-  origins = needs.first_goal(suspects).map(first => first.map(at => suspects[at]))
-  Analysis { circles, origins }
-}
-
-// The options that a unit depends on. A choice that's met counts for nothing, whatever became of
-// its other options.
-fn needed_options(settled: Term, needs: Requirements) -> List<Text> {
-  needs.choices.filter(choice => not is_met(settled, choice)).flat_map(choice => copy choice)
-}
-
-fn is_met(settled: Term, choice: [Text]) -> Bool {
-  choice.any(option => settled.admissions.is_accepted(option))
-}
-
-fn has_failed_file(settled: Term, code: Str) -> Bool {
-  settled.deliveries[settled.catalog.owners[code]] is :failed(_)
-}
-
-// Whether the unit was described, and all that it directly depends on is in the catalog.
-fn is_fully_known(settled: Term, code: Str) -> Bool {
-  offer = settled.admissions.offers.get(code) else return false
-  owners = settled.catalog.owners
-  offer.requirements.prerequisites.all(other => owners.has(other))
-    and needed_options(settled, offer.requirements).all(other => owners.has(other))
-}
-
-fn Analysis.origin(self, settled: Term, code: Str) -> Text {
-  origin = @origins[node_of(settled, code)] else panic("a unit is only held because of a fault")
-  settled.catalog.owners.key_at(origin)
-}
-
-fn node_of(settled: Term, code: Str) -> Int {
-  settled.catalog.owners.position(code) else panic("the unit is in the catalog")
-}
-
-// Returns why a unit of the catalog wasn't accepted. If it was described, there's a cause for each
-// prerequisite that wasn't accepted, then those of its unmet choices, and one more if it's
-// withdrawn and none of those says why.
-pub fn Analysis.causes(self, settled: Term, code: Str) -> List<Cause> {
-  claim result.is_empty() == settled.admissions.is_accepted(code)
-  claim every cause in result { cause.is_borne_out(settled, code) }
-
-  offer = settled.admissions.offers.get(code) else {
-    department = settled.catalog.owners[code]
-    return match settled.deliveries[department] {
-      :failed(problem) => [:file_failed(department, problem)]
-      :received(_) => [:not_described(department)]
-    }
-  }
-
-  if settled.admissions.is_accepted(code) { return [] }
-  var direct = offer.requirements.prerequisites
-    .filter(other => not settled.admissions.is_accepted(other))
-    .map(other => Cause.prerequisite(other, @fate(settled, code, other)))
-  direct.append(@unmet_choices(settled, code, offer.requirements.choices))
-  if direct.any(cause => cause.withdraws()) { return direct }
-
-  // Any failed file that it depends on is then behind another unit in its circle.
-  origin = @origin(settled, code)
-  if not has_failed_file(settled, origin) { return direct }
-  direct + [:withdrawn_circle(settled.catalog.owners[origin])]
-}
-
-// Returns a cause for each unmet choice, followed by one for each of its options. None is repeated.
-fn Analysis.unmet_choices(self, settled: Term, code: Str, choices: [List<Text>]) -> List<Cause> {
-  proved require settled.admissions.offers.get(code) is some(offer)
-    and offer.requirements.choices == choices
-  proved require not settled.admissions.turns.has(code)
-
-  claim result.is_empty() == every choice in choices {
-    any option in choice { settled.admissions.turns.has(option) }
-  }
-
-  claim every cause in result { cause.is_borne_out(settled, code) }
-
-  var found = List<Cause>(), seen_choices = Set<List<Text>>(), seen_options = Set<Text>()
-  for at, choice in choices {
-    invariant found.is_empty() == every earlier in choices[..at] {
-      any option in earlier { settled.admissions.turns.has(option) }
-    }
-
-    invariant if found.is_empty() { seen_choices.is_empty() }
-    invariant every cause in found { cause.is_borne_out(settled, code) }
-
-    if is_met(settled, choice) or not seen_choices.add(choice) { continue }
-    found.push(:unmet_choice(choice))
-    for option in choice {
-      if seen_options.add(option) { found.push(:option(option, @fate(settled, code, option))) }
-    }
-  }
-
-  found
-}
-
-// An accepted unit has lost those of its options that weren't accepted. This returns each once, in
-// its file's order.
-pub fn lost_options(settled: Term, code: Str) -> List<Text> {
-  claim every option: Text { result.has(option) == has_lost(settled, code, option) }
-
-  options = settled.admissions.offers[code].requirements.choices.flat_map(choice => copy choice)
-  Set.of(options.filter(option => not settled.admissions.is_accepted(option))).into_list()
-}
-
-// Returns a cause for each option that an accepted unit lost.
-pub fn Analysis.losses(self, settled: Term, code: Str) -> List<Cause> {
-  lost_options(settled, code).map(option => Cause.option(option, @fate(settled, code, option)))
-}
-
-fn Analysis.fate(self, settled: Term, code: Str, required: Str) -> Fate {
-  claim result.is_borne_out(settled, required)
-
-  owners = settled.catalog.owners
-  node = owners.position(required) else return :unknown
-  if @circles.labels[node] == @circles.labels[node_of(settled, code)] { return :circle }
-  origin = @origin(settled, required)
-  if has_failed_file(settled, origin) { :withdrawn(owners[origin]) } else { :rejected(origin) }
 }
