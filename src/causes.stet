@@ -4,6 +4,9 @@ import graph { Components, Graph }
 import ./requirements { Requirements }
 import ./term { Problem, Term }
 
+// A narrowed unit was accepted, but lost options.
+pub type Verdict = withdrawn | rejected | narrowed
+
 pub type Cause =
   | file_failed(department: Text, Problem)
   | not_described(department: Text)

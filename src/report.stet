@@ -1,11 +1,8 @@
 // The rejection report.
 import ./catalog
-import ./causes { Analysis, Cause, Fate, has_lost, lost_options, names_every_loss }
+import ./causes { Analysis, Cause, Fate, Verdict, has_lost, lost_options, names_every_loss }
 import ./shortening { shorten }
 import ./term { Term }
-
-// A narrowed unit was accepted, but lost options.
-pub type Verdict = withdrawn | rejected | narrowed
 
 pub data Entry { code: Text, verdict: Verdict, causes: List<Cause> }
 
@@ -67,14 +64,15 @@ fn entry_for(settled: Term, analysis: Analysis, code: Str) -> Entry {
   claim if result.verdict is :narrowed { names_every_loss(result.causes, settled, code) }
   claim if result.verdict is :withdrawn { result.causes.any(cause => cause.withdraws()) }
 
-  if settled.admissions.is_accepted(code) {
-    lost = analysis.losses(settled, code)
-    return Entry { code, verdict: :narrowed, causes: shorten(lost, is_withdrawn: false) }
-  }
+  is_accepted = settled.admissions.is_accepted(code)
+  found = if is_accepted { analysis.losses(settled, code) } else { analysis.causes(settled, code) }
+  verdict = verdict_for(is_accepted, found)
+  Entry { code, verdict, causes: shorten(found, verdict) }
+}
 
-  found = analysis.causes(settled, code)
-  verdict: Verdict = if found.any(cause => cause.withdraws()) { :withdrawn } else { :rejected }
-  Entry { code, verdict, causes: shorten(found, is_withdrawn: verdict is :withdrawn) }
+fn verdict_for(is_accepted: Bool, found: [Cause]) -> Verdict {
+  if is_accepted { return :narrowed }
+  if found.any(cause => cause.withdraws()) { :withdrawn } else { :rejected }
 }
 
 // Strays have no place in the catalog, so they go by their departments' order there.

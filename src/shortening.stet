@@ -1,5 +1,7 @@
 // Shortens a unit's causes for the report, where it has many options that weren't accepted.
-import ./causes { Cause }
+part proofs/shortening
+
+import ./causes { Cause, Verdict }
 
 // A unit with this many counted lines is shortened, and keeps the first few.
 const min_counted = 5
@@ -11,9 +13,17 @@ fn counted_option(cause: Cause) -> Str? {
   if cause is :option(code, fate) and fate is not :unknown { code } else { none }
 }
 
-// Replaces all but the first few counted lines with one, which stands where the last of them stood.
-// A withdrawn unit also keeps the first that names a failed file, if no other line would name one.
-pub fn shorten(take found: List<Cause>, is_withdrawn: Bool) -> List<Cause> {
+// A withdrawn unit has to name a failed file. If only counted lines do, this is the position of the
+// first, which then has to stay.
+fn needed_file_line(found: [Cause], verdict: Verdict) -> Int? {
+  if verdict is not :withdrawn { return none }
+  if found.any(cause => cause.withdraws() and counted_option(cause) is none) { return none }
+  found.find_where(cause => cause.withdraws())
+}
+
+// The lines that stay are those that don't count, the first few that do, and one that's needed to
+// name a failed file. The rest share one line, which stands where the last of them stood.
+pub fn shorten(take found: List<Cause>, verdict: Verdict) -> List<Cause> {
   // Each option keeps its line or is named once in the new one, and never both.
   claim every option: Text { times_named(result, option) == times_named(found, option) }
   claim every cause in found {
@@ -29,11 +39,11 @@ pub fn shorten(take found: List<Cause>, is_withdrawn: Bool) -> List<Cause> {
 
   // Otherwise three are left, unless a withdrawn unit needs more.
   claim if counted_lines(found) >= 5 {
-    counted_lines(result) == 3 or (is_withdrawn and 3 < counted_lines(result) <= 5)
+    counted_lines(result) == 3 or (verdict is :withdrawn and 3 < counted_lines(result) <= 5)
   }
 
   // A withdrawn unit still names a failed file.
-  claim if is_withdrawn and found.any(cause => cause.withdraws()) {
+  claim if verdict is :withdrawn and found.any(cause => cause.withdraws()) {
     result.any(cause => cause.withdraws())
   }
 
@@ -43,56 +53,31 @@ pub fn shorten(take found: List<Cause>, is_withdrawn: Bool) -> List<Cause> {
 
   if found.count(cause => counted_option(cause) is not none) < min_counted { return found }
 
-  var needs_file =
-    is_withdrawn and not found.any(cause => cause.withdraws() and counted_option(cause) is none)
-  var kept = List<Cause>(), replaced = List<Text>(), counted = 0, place = 0
-  spec lacked_file = needs_file
+  file_line = needed_file_line(found, verdict)
+  var kept = List<Cause>(), replaced = List<Text>(), counted = 0
+  var shared_line_at = 0  // Where the last line to be replaced would have stood in `kept`.
   for at, cause in found {
-    invariant 0 <= place <= kept.size
+    invariant 0 <= shared_line_at <= kept.size
+    invariant accounts_for_lines(found, at, kept, replaced)
+    invariant keeps_few_lines(found, at, kept, replaced, counted, file_line)
 
-    // How many counted lines are kept.
-    invariant counted == found[..at].count(line => counted_option(line) is not none)
-    invariant counted == counted_lines(found[..at]) == counted_lines(kept) + replaced.size
-    invariant min(counted, 3)
-      <= counted_lines(kept)
-      <= if lacked_file and not needs_file { 4 } else { 3 }
-
-    // Each line so far is either kept or replaced.
-    invariant every option: Text {
-      times_named(kept, option) + replaced.count(named => named == option)
-        == times_named(found[..at], option)
+    option = counted_option(cause) else {
+      kept.push(cause)
+      continue
     }
 
-    invariant kept.filter(line => not is_about_known_options(line))
-      == found[..at].filter(line => not is_about_known_options(line))
-    invariant every line in found[..at] { counted_option(line) is not none or kept.has(line) }
-    invariant every line in found[..at] {
-      kept.has(line) or (line is :option(option, _) and replaced.has(option))
+    counted += 1
+    if counted <= kept_count or at == file_line {
+      kept.push(cause)
+    } else {
+      replaced.push(option)
+      shared_line_at = kept.size
     }
-
-    invariant every line in kept { found.has(line) }
-    invariant every option in replaced { has_counted_line(found, option) }
-
-    // The first line that names a failed file is kept, if one is needed.
-    invariant needs_file == (lacked_file and not found[..at].any(line => line.withdraws()))
-    invariant if lacked_file and not needs_file { kept.any(line => line.withdraws()) }
-
-    if counted_option(cause) is some(code) {
-      counted += 1
-      if counted > kept_count and not (needs_file and cause.withdraws()) {
-        replaced.push(code)
-        place = kept.size
-        continue
-      }
-    }
-
-    if cause.withdraws() { needs_file = false }
-    kept.push(cause)
   }
 
   // Keeping a failed file's line can leave just one to replace, which would save nothing.
   if replaced.size == 1 { return found }
-  kept.insert(place, :more_options(replaced))
+  kept.insert(shared_line_at, :more_options(replaced))
   kept
 }
 
