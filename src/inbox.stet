@@ -74,7 +74,7 @@ pub fn Inbox.read(self, department: Str) -> Delivery {
 
   claim before io.Folder.open_to_read(path) { path == @folder }
 
-  contents = @read_with_timeout(catalog.file_name(department)) catch e {
+  contents = @read_with_timeout(department) catch e {
     if tasks.is_canceled() { fail Stopped {} }
     return :failed(match e {
       cores.Interrupted(_) => :hung(@read_timeout)
@@ -90,9 +90,9 @@ pub fn Inbox.read(self, department: Str) -> Delivery {
   :received(parsed else fail Stopped {})
 }
 
-fn Inbox.read_with_timeout(self, name: Str) -> List<u8> {
+fn Inbox.read_with_timeout(self, department: Str) -> List<u8> {
   max_bytes = largest_file()
-  watchdog.limit(@read_timeout, () => @read_when_not_busy(name, max_bytes))
+  watchdog.limit(@read_timeout, () => @read_when_not_busy(catalog.file_name(department), max_bytes))
 }
 
 const pause_when_busy = 100ms
